@@ -1,0 +1,13 @@
+# Notes
+
+## Open questions
+- **How does a command fail?** SPEC.md names functions to apply, reverse and merge. An `apply` that failed halfway would leave a trace that no history could remove without copying the state. So `apply` can't fail, and a command fails when an optional `check`, which can only read the state, refuses it.
+- **What if one step is larger than the size limit?** SPEC.md doesn't say. It's kept, alone, since a huge change is the one that a user most wants to undo.
+
+## Rules that must always hold
+1. Undo takes me back to just what I had, and redo brings back just what I undid, as long as the program's reversals and merges are faithful.
+2. A group that fails leaves no trace. My document, my undo and redo steps and the saved marker are as they were before it began.
+3. Once I make a new change, nothing that I undid earlier can be redone on top of it.
+4. I'm never told that my work is saved when it isn't. If I can't get back to what I saved, it's unsaved until I save again.
+5. Typing after a save never joins the typing before it, so undo stops at what I saved.
+6. The history stays within its size limit, unless it holds a single step. It forgets the oldest steps first, and no more than it has to.
