@@ -1,0 +1,43 @@
+// A small text editor for the other tests to use. It only changes the end of its text.
+import undo_history { History, Rules }
+
+pub type Edit = write(Text) | erase(Text)
+pub type Problem = not_at_end(Text)
+pub type Notepad = History<Text, Edit, Problem>
+
+fn apply(edit text: Text, command: Edit) {
+  match command {
+    :write(added) => text.add(added)
+    :erase(removed) => text.truncate(text.size - removed.size)
+  }
+}
+
+fn take_back(edit text: Text, command: Edit) {
+  match command {
+    :write(added) => text.truncate(text.size - added.size)
+    :erase(removed) => text.add(removed)
+  }
+}
+
+fn check(text: Text, command: Edit) -> Problem? {
+  if command is :erase(removed) and not text.ends_with(removed) { return :not_at_end(removed) }
+  none
+}
+
+pub fn rules() -> Rules<Text, Edit, Problem> { Rules { apply, reverse: take_back, check } }
+
+// Returns a history in which each of these has been written.
+pub fn after_writing(words: [Str]) -> Notepad {
+  var pad = Notepad.new("", rules())
+  for word in words { pad.perform(:write(word)) }
+  pad
+}
+
+// The text at each position that undo and redo can reach, oldest first.
+pub fn versions(pad: Notepad) -> List<Text> {
+  var walker = copy pad
+  while walker.undo() {}
+  var texts: List<Text> = [walker.state()]
+  while walker.redo() { texts.push(walker.state()) }
+  texts
+}
