@@ -30,8 +30,8 @@ fn accept_all<State: Owned, Command: Owned, Reason: Owned + Copy>(
 pub data Refused<Reason: Owned + Copy = Text> { reason: Reason }
 
 pub type History<State: Owned, Command: Owned, Reason: Owned + Copy = Text> {
-  rules: Rules<State, Command, Reason>,
-  current: State,
+  // Holds the state. Between calls, it has no commands and no refusal.
+  draft: Group<State, Command, Reason>,
   timeline: Timeline<Command>,
 }
 
@@ -40,24 +40,36 @@ pub fn History.new(
   take state: State,
   take rules: Rules<State, Command, Reason>,
 ) -> History<State, Command, Reason> {
-  History { rules, current: state, timeline: Timeline.new() }
+  History { draft: Group { rules, current: state }, timeline: Timeline.new() }
 }
 
 // Lends the current state, without copying it.
-pub fn History.state(self) -> read State { @current }
+pub fn History.state(self) -> read State { @draft.state() }
 
 // Applies a command as a new step, and discards the redo steps. If it's refused, nothing changes.
 pub fn History.perform(edit self, take command: Command) fails Refused<Reason> {
-  if @rules.check(@current, command) is some(reason) { fail Refused { reason } }
-  @rules.apply(edit @current, command)
+  if @draft.rules.check(@state(), command) is some(reason) { fail Refused { reason } }
+  @draft.rules.apply(edit @draft.current, command)
   @timeline.add(Step { commands: [command] })
+}
+
+// Makes one step of the commands that `body` performs. If one is refused, or `body` fails, they're
+// all reversed and the history is as it was. A group with no commands adds no step.
+pub fn History.group<State: Owned, Command: Owned, Reason: Owned + Copy, E>(
+  edit self,
+  body: fn(edit Group<State, Command, Reason>) fails Refused<Reason> | E,
+) fails Refused<Reason> | E {
+  // The timeline isn't touched until the group has succeeded, so only the state needs restoring.
+  @draft.group(body)
+  commands = replace(edit @draft.commands, [])
+  if not commands.is_empty() { @timeline.add(Step { commands }) }
 }
 
 // Takes back the latest step. Returns false, and changes nothing, if there's none.
 pub fn History.undo(edit self) -> ignorable Bool {
   if not @can_undo() { return false }
   for command in reverse @timeline.steps[@timeline.position - 1].commands {
-    @rules.reverse(edit @current, command)
+    @draft.rules.reverse(edit @draft.current, command)
   }
 
   @timeline.go_back()
@@ -68,7 +80,7 @@ pub fn History.undo(edit self) -> ignorable Bool {
 pub fn History.redo(edit self) -> ignorable Bool {
   if not @can_redo() { return false }
   for command in @timeline.steps[@timeline.position].commands {
-    @rules.apply(edit @current, command)
+    @draft.rules.apply(edit @draft.current, command)
   }
 
   @timeline.go_forward()
@@ -88,4 +100,54 @@ pub fn History.next_undo(self) -> [Command]? {
 // The commands that `redo` would apply, oldest first.
 pub fn History.next_redo(self) -> [Command]? {
   (try @timeline.steps.get(@timeline.position)).commands
+}
+
+// A step that's still being made. A group's body gets this in place of the History, so it has no
+// way to undo, redo or save in the middle of a step.
+pub type Group<State: Owned, Command: Owned, Reason: Owned + Copy = Text> {
+  rules: Rules<State, Command, Reason>,
+  current: State,
+  // What the open groups have applied so far, oldest first.
+  commands: List<Command> = [],
+  // Why the innermost open group is bound to fail, even if its body catches the failure.
+  refusal: Reason? = none,
+}
+
+// Lends the state, with the group's commands so far applied to it.
+pub fn Group.state(self) -> read State { @current }
+
+// Applies a command as part of this group. Once one has been refused, so is every later one, for
+// the same reason.
+pub fn Group.perform(edit self, take command: Command) fails Refused<Reason> {
+  if @refusal is none { @refusal = @rules.check(@current, command) }
+  @fail_if_refused()
+  @rules.apply(edit @current, command)
+  @commands.push(command)
+}
+
+// Runs an inner group, whose commands become part of this one. If it fails, only its own commands
+// are reversed, so this group may catch the failure and try something else.
+pub fn Group.group<State: Owned, Command: Owned, Reason: Owned + Copy, E>(
+  edit self,
+  body: fn(edit Group<State, Command, Reason>) fails Refused<Reason> | E,
+) fails Refused<Reason> | E {
+  @fail_if_refused()
+  start = @commands.size
+  {
+    body(edit self)
+    @fail_if_refused()
+  } catch problem {
+    @roll_back_to(start)
+    fail problem
+  }
+}
+
+fn Group.fail_if_refused(self) fails Refused<Reason> {
+  if @refusal is some(reason) { fail Refused { reason } }
+}
+
+fn Group.roll_back_to(edit self, start: Size) {
+  for command in reverse @commands[start..] { @rules.reverse(edit @current, command) }
+  @commands.truncate(start)
+  @refusal = none
 }
