@@ -9,15 +9,22 @@ pub type Timeline<Command: Owned> {
   pub readonly steps: Deque<Step<Command>> = Deque(),
   // The steps before this position can be undone, and the rest can be redone.
   pub readonly position: Size = 0,
+  // The position that was last saved, or none if it can't be reached any more.
+  saved: Size? = 0,
 } where position <= steps.size
 
 pub fn Timeline.new() -> Timeline<Command> { Timeline {} }
 
 // Adds a step at the current position, in place of any that could have been redone.
 pub fn Timeline.add(edit self, take step: Step<Command>) {
-  while @steps.size > @position { _ = @steps.pop_back() }
+  @discard_redo_steps()
   @steps.push_back(step)
   @position += 1
+}
+
+fn Timeline.discard_redo_steps(edit self) {
+  while @steps.size > @position { _ = @steps.pop_back() }
+  if @saved is some(at) and at > @position { @saved = none }
 }
 
 pub fn Timeline.go_back(edit self) {
@@ -31,3 +38,9 @@ pub fn Timeline.go_forward(edit self) {
 
   @position += 1
 }
+
+pub fn Timeline.is_clean(self) -> Bool { @saved == @position }
+
+pub fn Timeline.mark_saved(edit self) { @saved = @position }
+
+pub fn Timeline.forget_saved(edit self) { @saved = none }

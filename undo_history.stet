@@ -35,7 +35,7 @@ pub type History<State: Owned, Command: Owned, Reason: Owned + Copy = Text> {
   timeline: Timeline<Command>,
 }
 
-// Starts a history that has nothing to undo.
+// Starts a history that has nothing to undo, and is clean.
 pub fn History.new(
   take state: State,
   take rules: Rules<State, Command, Reason>,
@@ -101,6 +101,17 @@ pub fn History.next_undo(self) -> [Command]? {
 pub fn History.next_redo(self) -> [Command]? {
   (try @timeline.steps.get(@timeline.position)).commands
 }
+
+// Whether the history is at the position that was last saved. If that position's steps have been
+// discarded, this is false until the next save.
+pub fn History.is_clean(self) -> Bool { @timeline.is_clean() }
+
+// Records that the current state has been saved.
+pub fn History.mark_saved(edit self) { @timeline.mark_saved() }
+
+// Records that no position matches what's saved, as when a document was recovered after a crash, or
+// its file has been deleted. The history is dirty until the next save.
+pub fn History.forget_saved(edit self) { @timeline.forget_saved() }
 
 // A step that's still being made. A group's body gets this in place of the History, so it has no
 // way to undo, redo or save in the middle of a step.

@@ -41,3 +41,13 @@ pub fn versions(pad: Notepad) -> List<Text> {
   while walker.redo() { texts.push(walker.state()) }
   texts
 }
+
+// The text at each reachable position that's reported as clean.
+pub fn clean_versions(pad: Notepad) -> List<Text> {
+  var walker = copy pad, texts = List<Text>()
+  while walker.undo() {}
+  loop {
+    if walker.is_clean() { texts.push(walker.state()) }
+    if not walker.redo() { return texts }
+  }
+}
