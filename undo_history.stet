@@ -17,6 +17,9 @@ pub data Rules<State: Owned, Command: Owned, Reason: Owned + Copy = Text> {
   // Returns why a new command can't be applied to this state, or none if it can. It's separate
   // from `apply` so that a command can't fail with half of its work done.
   check: fn(State, Command) -> Reason? = accept_all,
+  // Returns one command that does what these two do in turn, or none to keep them as two steps.
+  // The earlier one comes first.
+  merge: fn(Command, Command) -> Command? = merge_none,
 }
 
 fn accept_all<State: Owned, Command: Owned, Reason: Owned + Copy>(
@@ -25,6 +28,8 @@ fn accept_all<State: Owned, Command: Owned, Reason: Owned + Copy>(
 ) -> Reason? {
   none
 }
+
+fn merge_none<Command: Owned>(_earlier: Command, _later: Command) -> Command? { none }
 
 // The failure of a command that `check` refused.
 pub data Refused<Reason: Owned + Copy = Text> { reason: Reason }
@@ -46,12 +51,28 @@ pub fn History.new(
 // Lends the current state, without copying it.
 pub fn History.state(self) -> read State { @draft.state() }
 
-// Applies a command as a new step, and discards the redo steps. If it's refused, nothing changes.
+// Applies a command, and discards the redo steps. If it's refused, nothing changes. It becomes a
+// new step, unless it continues a run and `merge` joins it to the step before.
 pub fn History.perform(edit self, take command: Command) fails Refused<Reason> {
   if @draft.rules.check(@state(), command) is some(reason) { fail Refused { reason } }
   @draft.rules.apply(edit @draft.current, command)
-  @timeline.add(Step { commands: [command] })
+  if @merged_step(command) is some(step) {
+    @timeline.extend_run(step)
+  } else {
+    @timeline.add(Step { commands: [command] }, opens_run: true)
+  }
 }
+
+// The newest step with this command merged into it, if they may be merged.
+fn History.merged_step(self, command: Command) -> Step<Command>? {
+  if not @timeline.is_run_open { return none }
+  some([earlier]) = @next_undo() else panic("a run's step has just one command")
+  Step { commands: [try @draft.rules.merge(earlier, command)] }
+}
+
+// Keeps the next command from being merged with the last, as after a pause in typing or at the end
+// of a stroke. An undo, a redo, a save and a group's step all end a run too.
+pub fn History.end_run(edit self) { @timeline.end_run() }
 
 // Makes one step of the commands that `body` performs. If one is refused, or `body` fails, they're
 // all reversed and the history is as it was. A group with no commands adds no step.
@@ -62,7 +83,7 @@ pub fn History.group<State: Owned, Command: Owned, Reason: Owned + Copy, E>(
   // The timeline isn't touched until the group has succeeded, so only the state needs restoring.
   @draft.group(body)
   commands = replace(edit @draft.commands, [])
-  if not commands.is_empty() { @timeline.add(Step { commands }) }
+  if not commands.is_empty() { @timeline.add(Step { commands }, opens_run: false) }
 }
 
 // Takes back the latest step. Returns false, and changes nothing, if there's none.

@@ -26,9 +26,16 @@ fn check(text: Text, command: Edit) -> Problem? {
 
 pub fn rules() -> Rules<Text, Edit, Problem> { Rules { apply, reverse: take_back, check } }
 
+fn merge(earlier: Edit, later: Edit) -> Edit? {
+  if earlier is :write(start) and later is :write(rest) { :write(start + rest) } else { none }
+}
+
+// With these rules, a run of writing is one step.
+pub fn merging() -> Rules<Text, Edit, Problem> { Rules { ..rules(), merge } }
+
 // Returns a history in which each of these has been written.
-pub fn after_writing(words: [Str]) -> Notepad {
-  var pad = Notepad.new("", rules())
+pub fn after_writing(words: [Str], with_rules: Rules<Text, Edit, Problem> = rules()) -> Notepad {
+  var pad = Notepad.new("", with_rules)
   for word in words { pad.perform(:write(word)) }
   pad
 }
