@@ -20,6 +20,9 @@ pub data Rules<State: Owned, Command: Owned, Reason: Owned + Copy = Text> {
   // Returns one command that does what these two do in turn, or none to keep them as two steps.
   // The earlier one comes first.
   merge: fn(Command, Command) -> Command? = merge_none,
+  // Measures one step's commands, in the same unit as the history's limit. By default every step
+  // counts as 1, so the limit is a number of steps.
+  size_of: fn([Command]) -> Size = count_as_one,
 }
 
 fn accept_all<State: Owned, Command: Owned, Reason: Owned + Copy>(
@@ -31,6 +34,14 @@ fn accept_all<State: Owned, Command: Owned, Reason: Owned + Copy>(
 
 fn merge_none<Command: Owned>(_earlier: Command, _later: Command) -> Command? { none }
 
+fn count_as_one<Command: Owned>(_commands: [Command]) -> Size { 1 }
+
+// How large a history's steps may be in all. It can't be 0, since the newest step is always kept.
+pub type Limit = Size where it >= 1
+
+// The largest Size, which is more than any memory holds.
+pub const no_limit: Limit = 1 << 56
+
 // The failure of a command that `check` refused.
 pub data Refused<Reason: Owned + Copy = Text> { reason: Reason }
 
@@ -40,12 +51,14 @@ pub type History<State: Owned, Command: Owned, Reason: Owned + Copy = Text> {
   timeline: Timeline<Command>,
 }
 
-// Starts a history that has nothing to undo, and is clean.
+// Starts a history that has nothing to undo, and is clean. Whenever its steps' sizes add up to more
+// than the limit, it drops the oldest. A step that's over the limit by itself is kept, alone.
 pub fn History.new(
   take state: State,
   take rules: Rules<State, Command, Reason>,
+  limit: Limit = no_limit,
 ) -> History<State, Command, Reason> {
-  History { draft: Group { rules, current: state }, timeline: Timeline.new() }
+  History { draft: Group { rules, current: state }, timeline: Timeline.new(limit) }
 }
 
 // Lends the current state, without copying it.
@@ -59,7 +72,7 @@ pub fn History.perform(edit self, take command: Command) fails Refused<Reason> {
   if @merged_step(command) is some(step) {
     @timeline.extend_run(step)
   } else {
-    @timeline.add(Step { commands: [command] }, opens_run: true)
+    @timeline.add(@measured([command]), opens_run: true)
   }
 }
 
@@ -67,7 +80,15 @@ pub fn History.perform(edit self, take command: Command) fails Refused<Reason> {
 fn History.merged_step(self, command: Command) -> Step<Command>? {
   if not @timeline.is_run_open { return none }
   some([earlier]) = @next_undo() else panic("a run's step has just one command")
-  Step { commands: [try @draft.rules.merge(earlier, command)] }
+  step = @measured([try @draft.rules.merge(earlier, command)])
+
+  // The newest step is never dropped, so a run that could outgrow the limit would have no bound.
+  if step.size <= @timeline.limit { step } else { none }
+}
+
+fn History.measured(self, take commands: List<Command>) -> Step<Command> {
+  size = @draft.rules.size_of(commands)
+  Step { commands, size }
 }
 
 // Keeps the next command from being merged with the last, as after a pause in typing or at the end
@@ -83,7 +104,7 @@ pub fn History.group<State: Owned, Command: Owned, Reason: Owned + Copy, E>(
   // The timeline isn't touched until the group has succeeded, so only the state needs restoring.
   @draft.group(body)
   commands = replace(edit @draft.commands, [])
-  if not commands.is_empty() { @timeline.add(Step { commands }, opens_run: false) }
+  if not commands.is_empty() { @timeline.add(@measured(commands), opens_run: false) }
 }
 
 // Takes back the latest step. Returns false, and changes nothing, if there's none.
@@ -113,6 +134,9 @@ pub fn History.redo_count(self) -> Size { @timeline.steps.size - @timeline.posit
 pub fn History.can_undo(self) -> Bool { @undo_count() > 0 }
 pub fn History.can_redo(self) -> Bool { @redo_count() > 0 }
 
+// The sum of the sizes of all the undo and redo steps.
+pub fn History.size(self) -> Int { @timeline.size }
+
 // The commands that `undo` would take back, oldest first, as for a menu's "Undo Typing".
 pub fn History.next_undo(self) -> [Command]? {
   (try @timeline.steps.get(@timeline.position - 1)).commands
@@ -124,7 +148,7 @@ pub fn History.next_redo(self) -> [Command]? {
 }
 
 // Whether the history is at the position that was last saved. If that position's steps have been
-// discarded, this is false until the next save.
+// discarded or dropped, this is false until the next save.
 pub fn History.is_clean(self) -> Bool { @timeline.is_clean() }
 
 // Records that the current state has been saved.

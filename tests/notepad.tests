@@ -1,5 +1,5 @@
 // A small text editor for the other tests to use. It only changes the end of its text.
-import undo_history { History, Rules }
+import undo_history { History, Limit, Rules, no_limit }
 
 pub type Edit = write(Text) | erase(Text)
 pub type Problem = not_at_end(Text)
@@ -33,9 +33,20 @@ fn merge(earlier: Edit, later: Edit) -> Edit? {
 // With these rules, a run of writing is one step.
 pub fn merging() -> Rules<Text, Edit, Problem> { Rules { ..rules(), merge } }
 
+// Measures a step by how much text it holds.
+pub fn bytes_in(commands: [Edit]) -> Size {
+  commands.sum(command => match command {
+    :write(text) | :erase(text) => text.size
+  })
+}
+
 // Returns a history in which each of these has been written.
-pub fn after_writing(words: [Str], with_rules: Rules<Text, Edit, Problem> = rules()) -> Notepad {
-  var pad = Notepad.new("", with_rules)
+pub fn after_writing(
+  words: [Str],
+  with_rules: Rules<Text, Edit, Problem> = rules(),
+  limit: Limit = no_limit,
+) -> Notepad {
+  var pad = Notepad.new("", with_rules, limit)
   for word in words { pad.perform(:write(word)) }
   pad
 }
