@@ -13,16 +13,42 @@ pub type Timeline<Command: Owned> {
   // The steps before this position can be undone, and the rest can be redone.
   pub readonly position: Size = 0,
   // The position that was last saved, or none if it can't be reached any more.
-  saved: Size? = 0,
+  pub readonly saved: Size? = 0,
   // Whether the next command may be merged into the newest step.
   pub readonly is_run_open: Bool = false,
+  // For proofs: the steps that the limit has dropped, and the path as it was at the last save.
+  dropped: ProofOnly<List<Step<Command>>> = proof_only([]),
+  saved_path: ProofOnly<List<Step<Command>>> = proof_only([]),
 } where position <= steps.size
+  claim @size == @steps.items().sum(step => step.size)
+  // The marker is only ever on the very steps that were saved, and only a save says what those are.
+  claim if @saved is some(at) { at <= @steps.size and identical(@path_to(at), @saved_path) }
+  claim every method except [mark_saved] { identical(@saved_path, old @saved_path) }
+  // A run is only open at the newest step, and never when that step has been saved.
+  claim if @is_run_open { 0 < @position == @steps.size and @saved != @position }
 
 pub fn Timeline.new(limit: Size) -> Timeline<Command> { Timeline { limit } }
 
 // Adds a step at the current position, in place of any that could have been redone. Then drops
 // the oldest steps until the rest fit, though never the new one.
 pub fn Timeline.add(edit self, take step: Step<Command>, opens_run: Bool) {
+  spec wanted = (old @steps).items()[..old @position] + [old step]
+
+  claim 1 <= @steps.size <= wanted.size
+    and identical(@steps.items(), wanted[wanted.size - @steps.size..])
+  claim @position == @steps.size and @is_run_open == opens_run and @limit == old @limit
+  claim @fits()
+
+  // No step is dropped that there was room for.
+  claim if wanted.get(wanted.size - @steps.size - 1) is some(lost) { @size + lost.size > @limit }
+
+  // The marker stays on its position for as long as that can be reached.
+  claim if old @saved is some(at) and 0 < wanted.size - at <= @steps.size {
+    @saved == @steps.size - (wanted.size - at)
+  } else {
+    @saved is none
+  }
+
   @discard_redo_steps()
   @size += step.size
   @steps.push_back(step)
@@ -48,12 +74,13 @@ fn Timeline.discard_redo_steps(edit self) {
 
 // Positions count from the oldest step, so they all move down by one.
 fn Timeline.drop_oldest(edit self) {
-  require @position > 0
+  require @position > 1
 
   @position -= 1
   oldest = @steps.pop_front() else panic("there's a step before the position")
   @size -= oldest.size
   @saved = if @saved is some(at) and at > 0 { at - 1 } else { none }
+  @dropped = proof_only(@dropped + [oldest])
 }
 
 pub fn Timeline.go_back(edit self) {
@@ -69,11 +96,29 @@ pub fn Timeline.go_forward(edit self) {
   @position += 1
 }
 
-pub fn Timeline.is_clean(self) -> Bool { @saved == @position }
+pub fn Timeline.is_clean(self) -> Bool {
+  // A clean history has had just the steps that it had when it was saved.
+  claim if result { identical(@path_to(@position), @saved_path) }
+
+  @saved == @position
+}
 
 pub fn Timeline.mark_saved(edit self) {
+  claim @is_clean() and identical(@saved_path, (old self).path_to(old @position))
+
   @end_run()
+  @saved_path = proof_only(@dropped + @steps.items()[..@position])
   @saved = @position
 }
 
 pub fn Timeline.forget_saved(edit self) { @saved = none }
+
+// Whether the steps are within the limit, or else are a single step.
+pub spec fn Timeline.fits(self) -> Bool { @size <= @limit or @steps.size == 1 }
+
+// Every step from the very first state to a position, including those that have been dropped.
+spec fn Timeline.path_to(self, position: Int) -> [Step<Command>] {
+  require 0 <= position <= @steps.size
+
+  @dropped + @steps.items()[..position]
+}
