@@ -18,12 +18,11 @@ pub type Timeline<Command: Owned> {
   pub readonly is_run_open: Bool = false,
   // For proofs: the steps that the limit has dropped, and the path as it was at the last save.
   dropped: ProofOnly<List<Step<Command>>> = proof_only([]),
-  saved_path: ProofOnly<List<Step<Command>>> = proof_only([]),
+  pub readonly saved_path: ProofOnly<List<Step<Command>>> = proof_only([]),
 } where position <= steps.size
   claim @size == @steps.items().sum(step => step.size)
-  // The marker is only ever on the very steps that were saved, and only a save says what those are.
+  // The marker is only ever on the very steps that were saved.
   claim if @saved is some(at) { at <= @steps.size and identical(@path_to(at), @saved_path) }
-  claim every method except [mark_saved] { identical(@saved_path, old @saved_path) }
   // A run is only open at the newest step, and never when that step has been saved.
   claim if @is_run_open { 0 < @position == @steps.size and @saved != @position }
 
@@ -32,6 +31,8 @@ pub fn Timeline.new(limit: Size) -> Timeline<Command> { Timeline { limit } }
 // Adds a step at the current position, in place of any that could have been redone. Then drops
 // the oldest steps until the rest fit, though never the new one.
 pub fn Timeline.add(edit self, take step: Step<Command>, opens_run: Bool) {
+  proved require @fits()
+
   spec wanted = (old @steps).items()[..old @position] + [old step]
 
   claim 1 <= @steps.size <= wanted.size
@@ -54,12 +55,17 @@ pub fn Timeline.add(edit self, take step: Step<Command>, opens_run: Bool) {
   @steps.push_back(step)
   @position += 1
   @is_run_open = opens_run
-  while @size > @limit and @position > 1 { @drop_oldest() }
+  while @size > @limit and @position > 1 {
+    decreases @position
+
+    @drop_oldest()
+  }
 }
 
 // Replaces the newest step with one that also does the run's next command.
 pub fn Timeline.extend_run(edit self, take step: Step<Command>) {
   require @is_run_open
+  proved require @fits()
 
   @go_back()
   @add(step, opens_run: true)
@@ -68,6 +74,8 @@ pub fn Timeline.extend_run(edit self, take step: Step<Command>) {
 pub fn Timeline.end_run(edit self) { @is_run_open = false }
 
 fn Timeline.discard_redo_steps(edit self) {
+  claim @size <= old @size
+
   while @steps.size > @position and @steps.pop_back() is some(step) { @size -= step.size }
   if @saved is some(at) and at > @position { @saved = none }
 }

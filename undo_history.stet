@@ -5,6 +5,9 @@
 
 pub module
 
+// A panic here would cost a user their unsaved work.
+must only panic explicitly
+
 import ./timeline { Step, Timeline }
 
 // What a program's commands do. A Reason says why a command was refused.
@@ -50,6 +53,12 @@ pub type History<State: Owned, Command: Owned, Reason: Owned + Copy = Text> {
   draft: Group<State, Command, Reason>,
   timeline: Timeline<Command>,
 }
+  claim @timeline.fits()
+  claim every pub method { @timeline.limit == (old @timeline).limit }
+  // The timeline is only clean on its saved path, and nothing but a save changes that path.
+  claim every pub method except [mark_saved] {
+    identical(@timeline.saved_path, (old @timeline).saved_path)
+  }
 
 // Starts a history that has nothing to undo, and is clean. Whenever its steps' sizes add up to more
 // than the limit, it drops the oldest. A step that's over the limit by itself is kept, alone.
@@ -58,6 +67,9 @@ pub fn History.new(
   take rules: Rules<State, Command, Reason>,
   limit: Limit = no_limit,
 ) -> History<State, Command, Reason> {
+  claim result.is_clean() and not result.can_undo() and not result.can_redo()
+  claim result.timeline.limit == limit
+
   History { draft: Group { rules, current: state }, timeline: Timeline.new(limit) }
 }
 
@@ -67,6 +79,14 @@ pub fn History.state(self) -> read State { @draft.state() }
 // Applies a command, and discards the redo steps. If it's refused, nothing changes. It becomes a
 // new step, unless it continues a run and `merge` joins it to the step before.
 pub fn History.perform(edit self, take command: Command) fails Refused<Reason> {
+  claim fails == ((old @draft).rules.check((old self).state(), old command) is not none)
+  claim if fails { identical(self, old self) } else { @is_at_new_step() }
+
+  // The first command after a save is never merged into the saved step.
+  claim if succeeds and (old self).is_clean() {
+    @next_undo() is some([only]) and identical(only, old command)
+  }
+
   if @draft.rules.check(@state(), command) is some(reason) { fail Refused { reason } }
   @draft.rules.apply(edit @draft.current, command)
   if @merged_step(command) is some(step) {
@@ -101,6 +121,8 @@ pub fn History.group<State: Owned, Command: Owned, Reason: Owned + Copy, E>(
   edit self,
   body: fn(edit Group<State, Command, Reason>) fails Refused<Reason> | E,
 ) fails Refused<Reason> | E {
+  claim identical(@timeline, old @timeline) or (succeeds and @is_at_new_step())
+
   // The timeline isn't touched until the group has succeeded, so only the state needs restoring.
   @draft.group(body)
   commands = replace(edit @draft.commands, [])
@@ -109,6 +131,9 @@ pub fn History.group<State: Owned, Command: Owned, Reason: Owned + Copy, E>(
 
 // Takes back the latest step. Returns false, and changes nothing, if there's none.
 pub fn History.undo(edit self) -> ignorable Bool {
+  claim result == ((old @timeline).position > 0)
+  claim if result { @has_only_moved(old self, -1) } else { identical(self, old self) }
+
   if not @can_undo() { return false }
   for command in reverse @timeline.steps[@timeline.position - 1].commands {
     @draft.rules.reverse(edit @draft.current, command)
@@ -120,6 +145,9 @@ pub fn History.undo(edit self) -> ignorable Bool {
 
 // Applies the step that was last undone. Returns false, and changes nothing, if there's none.
 pub fn History.redo(edit self) -> ignorable Bool {
+  claim result == ((old @timeline).position < (old @timeline).steps.size)
+  claim if result { @has_only_moved(old self, 1) } else { identical(self, old self) }
+
   if not @can_redo() { return false }
   for command in @timeline.steps[@timeline.position].commands {
     @draft.rules.apply(edit @draft.current, command)
@@ -149,14 +177,33 @@ pub fn History.next_redo(self) -> [Command]? {
 
 // Whether the history is at the position that was last saved. If that position's steps have been
 // discarded or dropped, this is false until the next save.
-pub fn History.is_clean(self) -> Bool { @timeline.is_clean() }
+pub fn History.is_clean(self) -> Bool {
+  claim result == (@timeline.saved == @timeline.position)
+
+  @timeline.is_clean()
+}
 
 // Records that the current state has been saved.
-pub fn History.mark_saved(edit self) { @timeline.mark_saved() }
+pub fn History.mark_saved(edit self) {
+  claim @is_clean()
+
+  @timeline.mark_saved()
+}
 
 // Records that no position matches what's saved, as when a document was recovered after a crash, or
 // its file has been deleted. The history is dirty until the next save.
 pub fn History.forget_saved(edit self) { @timeline.forget_saved() }
+
+spec fn History.is_at_new_step(self) -> Bool {
+  0 < @timeline.position == @timeline.steps.size and not @is_clean()
+}
+
+// Whether the position has moved this far, and the steps and the saved marker are as they were.
+spec fn History.has_only_moved(self, was: History<State, Command, Reason>, distance: Int) -> Bool {
+  @timeline.position == was.timeline.position + distance
+    and identical(@timeline.steps, was.timeline.steps)
+    and @timeline.saved == was.timeline.saved
+}
 
 // A step that's still being made. A group's body gets this in place of the History, so it has no
 // way to undo, redo or save in the middle of a step.
@@ -203,6 +250,7 @@ fn Group.fail_if_refused(self) fails Refused<Reason> {
 }
 
 fn Group.roll_back_to(edit self, start: Size) {
+  if start > @commands.size { panic("a group's body replaced its Group with another") }
   for command in reverse @commands[start..] { @rules.reverse(edit @current, command) }
   @commands.truncate(start)
   @refusal = none
