@@ -48,6 +48,10 @@ pub const no_limit: Limit = 1 << 56
 // The failure of a command that `check` refused.
 pub data Refused<Reason: Owned + Copy = Text> { reason: Reason }
 
+Refused<Reason: Owned + Copy + Shown> is Shown {
+  fn text(self) -> Text { "the command was refused: {@reason}" }
+}
+
 pub type History<State: Owned, Command: Owned, Reason: Owned + Copy = Text> {
   // Holds the state. Between calls, it has no commands and no refusal.
   draft: Group<State, Command, Reason>,

@@ -34,6 +34,11 @@ test "a refused command gives its reason, and keeps the redo steps" {
   expect versions(pad) == ["", "a", "ab"]
 }
 
+test "a refusal can be shown" {
+  refused = Refused<Text> { reason: "the room is taken" }
+  expect "{refused}" == "the command was refused: the room is taken"
+}
+
 test "a menu can see what would be undone and redone" {
   var pad = after_writing(["a", "b"])
   expect pad.next_undo() is some([:write("b")]) and pad.next_redo() is none
