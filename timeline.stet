@@ -83,6 +83,7 @@ fn Timeline.discard_redo_steps(edit self) {
 // Positions count from the oldest step, so they all move down by one.
 fn Timeline.drop_oldest(edit self) {
   require @position > 1
+  claim @position == old @position - 1
 
   @position -= 1
   oldest = @steps.pop_front() else panic("there's a step before the position")
