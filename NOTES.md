@@ -2,6 +2,7 @@
 
 ## Open questions
 - **How does a command fail?** SPEC.md names functions to apply, reverse and merge. An `apply` that failed halfway would leave a trace that no history could remove without copying the state. So `apply` can't fail, and a command fails when an optional `check`, which can only read the state, refuses it.
+- **Must a failed group restore the state even if a reversal is unfaithful?** That would take a copy of the state for every group. It's restored by reversing the group's commands, so it relies on `reverse` as undo does.
 - **What if one step is larger than the size limit?** SPEC.md doesn't say. It's kept, alone, since a huge change is the one that a user most wants to undo.
 
 ## Rules that must always hold
