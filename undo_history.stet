@@ -39,6 +39,14 @@ fn merge_none<Command: Owned>(_earlier: Command, _later: Command) -> Command? { 
 
 fn count_as_one<Command: Owned>(_commands: [Command]) -> Size { 1 }
 
+fn Rules.apply_all(self, edit state: State, commands: [Command]) {
+  for command in commands { @apply(edit state, command) }
+}
+
+fn Rules.reverse_all(self, edit state: State, commands: [Command]) {
+  for command in reverse commands { @reverse(edit state, command) }
+}
+
 // How large a history's steps may be in all. It can't be 0, since the newest step is always kept.
 pub type Limit = Size where it >= 1
 
@@ -53,10 +61,12 @@ Refused<Reason: Owned + Copy + Shown> is Shown {
 }
 
 pub type History<State: Owned, Command: Owned, Reason: Owned + Copy = Text> {
-  // Holds the state. Between calls, it has no commands and no refusal.
-  draft: Group<State, Command, Reason>,
+  rules: Rules<State, Command, Reason>,
+  // This is only none during a call of `group`, whose Group has the state.
+  current: State?,
   timeline: Timeline<Command>,
 }
+  claim @current is not none
   claim @timeline.fits()
   claim every pub method { @timeline.limit == (old @timeline).limit }
   // The timeline is only clean on its saved path, and nothing but a save changes that path.
@@ -74,16 +84,18 @@ pub fn History.new(
   claim result.is_clean() and not result.can_undo() and not result.can_redo()
   claim result.timeline.limit == limit
 
-  History { draft: Group { rules, current: state }, timeline: Timeline.new(limit) }
+  History { rules, current: some(state), timeline: Timeline.new(limit) }
 }
 
 // Lends the current state, without copying it.
-pub fn History.state(self) -> read State { @draft.state() }
+pub fn History.state(self) -> read State { @current else state_is_away() }
+
+fn state_is_away() -> never { panic("a History has its state between calls") }
 
 // Applies a command, and discards the redo steps. If it's refused, nothing changes. It becomes a
 // new step, unless it continues a run and `merge` joins it to the step before.
 pub fn History.perform(edit self, take command: Command) fails Refused<Reason> {
-  claim fails == ((old @draft).rules.check((old self).state(), old command) is not none)
+  claim fails == ((old @rules).check((old self).state(), old command) is not none)
   claim if fails { identical(self, old self) } else { @is_at_new_step() }
 
   // The first command after a save is never merged into the saved step.
@@ -91,8 +103,9 @@ pub fn History.perform(edit self, take command: Command) fails Refused<Reason> {
     @next_undo() is some([only]) and identical(only, old command)
   }
 
-  if @draft.rules.check(@state(), command) is some(reason) { fail Refused { reason } }
-  @draft.rules.apply(edit @draft.current, command)
+  if @rules.check(@state(), command) is some(reason) { fail Refused { reason } }
+  edit state = @current else state_is_away()
+  @rules.apply(edit state, command)
   if @merged_step(command) is some(step) {
     @timeline.extend_run(step)
   } else {
@@ -104,14 +117,14 @@ pub fn History.perform(edit self, take command: Command) fails Refused<Reason> {
 fn History.merged_step(self, command: Command) -> Step<Command>? {
   if not @timeline.is_run_open { return none }
   some([earlier]) = @next_undo() else panic("a run's step has just one command")
-  step = @measured([try @draft.rules.merge(earlier, command)])
+  step = @measured([try @rules.merge(earlier, command)])
 
   // The newest step is never dropped, so a run that could outgrow the limit would have no bound.
   if step.size <= @timeline.limit { step } else { none }
 }
 
 fn History.measured(self, take commands: List<Command>) -> Step<Command> {
-  size = @draft.rules.size_of(commands)
+  size = @rules.size_of(commands)
   Step { commands, size }
 }
 
@@ -128,8 +141,14 @@ pub fn History.group<State: Owned, Command: Owned, Reason: Owned + Copy, E>(
   claim identical(@timeline, old @timeline) or (succeeds and @is_at_new_step())
 
   // The timeline isn't touched until the group has succeeded, so only the state needs restoring.
-  @draft.group(body)
-  commands = replace(edit @draft.commands, [])
+  var draft = Group { rules: @rules, current: @current.take() else state_is_away() }
+  draft.group(body) catch problem {
+    @current = some(take draft.current)
+    fail problem
+  }
+
+  Group { current, commands, .. } = take draft
+  @current = some(current)
   if not commands.is_empty() { @timeline.add(@measured(commands), opens_run: false) }
 }
 
@@ -139,10 +158,8 @@ pub fn History.undo(edit self) -> ignorable Bool {
   claim if result { @has_only_moved(old self, -1) } else { identical(self, old self) }
 
   if not @can_undo() { return false }
-  for command in reverse @timeline.steps[@timeline.position - 1].commands {
-    @draft.rules.reverse(edit @draft.current, command)
-  }
-
+  edit state = @current else state_is_away()
+  @rules.reverse_all(edit state, @timeline.steps[@timeline.position - 1].commands)
   @timeline.go_back()
   true
 }
@@ -153,10 +170,8 @@ pub fn History.redo(edit self) -> ignorable Bool {
   claim if result { @has_only_moved(old self, 1) } else { identical(self, old self) }
 
   if not @can_redo() { return false }
-  for command in @timeline.steps[@timeline.position].commands {
-    @draft.rules.apply(edit @draft.current, command)
-  }
-
+  edit state = @current else state_is_away()
+  @rules.apply_all(edit state, @timeline.steps[@timeline.position].commands)
   @timeline.go_forward()
   true
 }
@@ -211,8 +226,11 @@ spec fn History.has_only_moved(self, was: History<State, Command, Reason>, dista
 
 // A step that's still being made. A group's body gets this in place of the History, so it has no
 // way to undo, redo or save in the middle of a step.
-pub type Group<State: Owned, Command: Owned, Reason: Owned + Copy = Text> {
-  rules: Rules<State, Command, Reason>,
+//
+// A body that overwrote its Group would change the state behind undo's back. So a Group is unique,
+// which rules out a copy, and it borrows from its History, which rules out a swap with another's.
+pub unique type Group<State: Owned, Command: Owned, Reason: Owned + Copy = Text> {
+  rules: read Rules<State, Command, Reason>,
   current: State,
   // What the open groups have applied so far, oldest first.
   commands: List<Command> = [],
@@ -254,8 +272,11 @@ fn Group.fail_if_refused(self) fails Refused<Reason> {
 }
 
 fn Group.roll_back_to(edit self, start: Size) {
-  if start > @commands.size { panic("a group's body replaced its Group with another") }
-  for command in reverse @commands[start..] { @rules.reverse(edit @current, command) }
+  if start > @commands.size {
+    panic("a group's body can't remove the commands before its own")
+  }
+
+  @rules.reverse_all(edit @current, @commands[start..])
   @commands.truncate(start)
   @refusal = none
 }

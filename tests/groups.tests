@@ -1,5 +1,5 @@
-import undo_history { Refused }
-import ./notepad { after_writing, versions }
+import undo_history { Group, Refused }
+import ./notepad { Edit, Problem, after_writing, versions }
 
 type Canceled {}
 
@@ -91,4 +91,33 @@ test "an outer group that fails also undoes the inner ones that succeeded" {
   }) fails Refused { .. }
 
   expect pad.state() == "a" and versions(pad) == ["", "a"]
+}
+
+test "two histories' groups can be open at once, and a refusal in one undoes both" {
+  var mine = after_writing(["a"]), other = after_writing(["x"])
+  mine.group((edit ours) => other.group((edit theirs) => {
+    ours.perform(:write("b"))
+    theirs.perform(:write("y"))
+  }))
+
+  expect mine.group((edit ours) => other.group((edit theirs) => {
+    ours.perform(:write("c"))
+    theirs.perform(:write("z"))
+    ours.perform(:erase("q"))
+  })) fails Refused { reason: :not_at_end("q") }
+
+  expect mine.state() == "ab" and versions(mine) == ["", "a", "ab"]
+  expect other.state() == "xy" and versions(other) == ["", "x", "xy"]
+}
+
+fn write_next(edit group: Group<Text, Edit, Problem>, edit words: List<Str>) {
+  from constants
+
+  if words.pop() is some(word) { group.perform(:write(word)) }
+}
+
+test "a helper can edit both a group and a value that borrows" {
+  var pad = after_writing([]), words = "a b".words().list()
+  pad.group((edit group) => while not words.is_empty() { write_next(edit group, edit words) })
+  expect versions(pad) == ["", "ba"]
 }
