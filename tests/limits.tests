@@ -1,5 +1,7 @@
 import undo_history { Refused, Rules, no_limit }
-import ./notepad { Edit, after_writing, bytes_in, clean_versions, merging, rules, versions }
+import ./notepad {
+  Edit, after_writing, backspacing, bytes_in, clean_versions, merging, rules, versions,
+}
 
 test "the limit counts steps unless there's another measure" {
   var pad = after_writing(["a", "bb", "ccc"], limit: 2)
@@ -36,6 +38,30 @@ test "a run drops old steps as it grows, and starts again when it fills the limi
   expect versions(pad) == ["a", "axyz"]
   pad.perform(:write("!"))
   expect versions(pad) == ["axyz", "axyz!"]
+}
+
+test "a run that shrinks gives its room back" {
+  var pad = after_writing(["a"], Rules { ..backspacing(), size_of: bytes_in }, 4)
+  pad.end_run()
+  pad.perform(:write("xyz"))
+  pad.perform(:erase("yz"))
+  expect pad.size() == 2 and pad.next_undo() is some([:write("x")])
+  pad.end_run()
+  pad.perform(:write("!!"))
+  expect versions(pad) == ["", "a", "ax", "ax!!"]
+}
+
+test "a run that shrinks to nothing is still a step, and isn't clean" {
+  var pad = after_writing(["a"], Rules { ..backspacing(), size_of: bytes_in })
+  pad.perform(:erase("a"))
+  expect pad.size() == 0 and versions(pad) == ["", ""] and not pad.is_clean()
+}
+
+test "a step of size 0 takes no room, and is dropped in its turn" {
+  var pad = after_writing(["", "a", "", "b", ""], Rules { ..rules(), size_of: bytes_in }, 2)
+  expect pad.undo_count() == 5
+  pad.perform(:write("c"))
+  expect versions(pad) == ["a", "a", "ab", "ab", "abc"] and pad.size() == 2
 }
 
 test "a save lasts until the step after it is dropped" {

@@ -2,10 +2,19 @@
 // never reverses or merges a command, and knows its saved version by a serial number.
 import random
 import undo_history { Group, Limit, Rules }
-import ./notepad { Edit, Notepad, Problem, bytes_in, clean_versions, merging, versions }
+import ./notepad {
+  Edit, Notepad, Problem, backspacing, bytes_in, clean_versions, merging, versions,
+}
 
-// With so few words, an erase is often accepted and often refused.
-type Word = a | b | ab
+// With so few words, an erase is often accepted and often refused. The empty one makes steps
+// that have no bytes.
+table Word | text: Str {
+  empty    | ""
+  a        | "a"
+  b        | "b"
+  ab       | "ab"
+}
+
 type Change = write(Word) | erase(Word)
 
 // One line of a group's body, which may catch that line's failure and carry on.
@@ -15,31 +24,31 @@ type Work = change(Change) | inner(List<Line>) | give_up
 type Action = change(Change) | group(List<Line>) | undo | redo | save | forget_save | end_run
 type GaveUp {}
 
-// The size is that of the step that led to this version.
-data Version { serial: Int, text: Text, size: Int }
+data Setup { limit: Limit, counts_bytes: Bool, merges_backspace: Bool }
+
+// The commands are those of the step that led to this version.
+data Version { serial: Int, text: Text, commands: List<Edit> }
 
 type Model {
-  limit: Int,
-  counts_bytes: Bool,
+  setup: Setup,
   past: List<Version> = [],
-  now: Version = Version { serial: 0, text: "", size: 0 },
+  now: Version = Version { serial: 0, text: "", commands: [] },
   future: List<Version> = [],
   last_serial: Int = 0,
   saved_serial: Int? = 0,
   is_typing: Bool = false,
 }
 
-// A text, and the bytes in the commands that made it.
-data Outcome { text: Text, bytes: Int }
+// A text, and the commands that made it.
+data Outcome { text: Text, commands: List<Edit> }
 
 fn after_change(from: Outcome, change: Change) -> Outcome? {
-  match change {
-    :write(word) => Outcome { text: from.text + word.name, bytes: from.bytes + word.name.size }
-    :erase(word) => Outcome {
-      text: try from.text.strip_suffix(word.name),
-      bytes: from.bytes + word.name.size,
-    }
+  text = match change {
+    :write(word) => from.text + word.text
+    :erase(word) => copy try from.text.strip_suffix(word.text)
   }
+
+  Outcome { text, commands: from.commands + [command_for(change)] }
 }
 
 fn after_group(from: Outcome, lines: [Line]) -> Outcome? {
@@ -59,36 +68,44 @@ fn after_group(from: Outcome, lines: [Line]) -> Outcome? {
 }
 
 fn Model.all(self) -> List<Version> { @past + [@now] + @future }
-fn Model.size(self) -> Int { @all()[1..].sum(version => version.size) }
+fn Model.size(self) -> Int { @all()[1..].sum(version => @size_of(version.commands)) }
+
+fn Model.size_of(self, step: [Edit]) -> Int {
+  if @setup.counts_bytes { bytes_in(step) } else { 1 }
+}
 
 fn Model.add(edit self, outcome: Outcome, is_typing: Bool) {
-  size = if @counts_bytes { outcome.bytes } else { 1 }
-  joined_size = if @counts_bytes { @now.size + size } else { 1 }
-  joins = @is_typing and is_typing and joined_size <= @limit
-  if not joins { @past.push(@now) }
+  @past.push(@now)
   @last_serial += 1
-  @now = Version {
-    serial: @last_serial,
-    text: outcome.text,
-    size: if joins { joined_size } else { size },
-  }
-
+  @now = Version { serial: @last_serial, text: outcome.text, commands: outcome.commands }
   @future.clear()
   @is_typing = is_typing
-  while @size() > @limit and @past.size > 1 { _ = @past.remove(0) }
+  while @size() > @setup.limit and @past.size > 1 { _ = @past.remove(0) }
+}
+
+// If this change joins a run of typing, returns the one command that writes all that the run added.
+fn Model.whole_run(self, change: Change, text: Str) -> Edit? {
+  if not @is_typing or (change is :erase(_) and not @setup.merges_backspace) { return none }
+  run: Edit = :write(try text.strip_prefix(@past[@past.size - 1].text))
+  if @size_of([run]) <= @setup.limit { run } else { none }
 }
 
 // Returns false if the action failed, or there was nothing to undo or redo.
 fn Model.act(edit self, action: Action) -> Bool {
-  start = Outcome { text: @now.text, bytes: 0 }
+  start = Outcome { text: @now.text, commands: [] }
   match action {
     :change(change) => {
       outcome = after_change(start, change) else return false
-      @add(outcome, change is :write(_))
+      if @whole_run(change, outcome.text) is some(run) {
+        @now = @past.remove(@past.size - 1)
+        @add(Outcome { text: outcome.text, commands: [run] }, true)
+      } else {
+        @add(outcome, change is :write(_))
+      }
     }
     :group(lines) => {
       outcome = after_group(start, lines) else return false
-      if outcome.bytes > 0 { @add(outcome, false) }
+      if not outcome.commands.is_empty() { @add(outcome, false) }
     }
     :undo => {
       earlier = @past.pop() else return false
@@ -110,8 +127,8 @@ fn Model.act(edit self, action: Action) -> Bool {
 
 fn command_for(change: Change) -> Edit {
   match change {
-    :write(word) => :write(word.name)
-    :erase(word) => :erase(word.name)
+    :write(word) => :write(word.text)
+    :erase(word) => :erase(word.text)
   }
 }
 
@@ -145,13 +162,18 @@ fn act(edit pad: Notepad, action: Action) -> Bool {
   true
 }
 
-fn expect_agreement(actions: [Action], limit: Limit, counts_bytes: Bool) {
-  rules = if counts_bytes { Rules { ..merging(), size_of: bytes_in } } else { merging() }
-  var pad = Notepad.new("", rules, limit), model = Model { limit, counts_bytes }
+fn expect_agreement(actions: [Action], setup: Setup) {
+  var rules = if setup.merges_backspace { backspacing() } else { merging() }
+  if setup.counts_bytes { rules.size_of = bytes_in }
+  var pad = Notepad.new("", rules, setup.limit), model = Model { setup }
   for action in actions {
     expect act(edit pad, action) == model.act(action)
     expect pad.state() == model.now.text
     expect pad.undo_count() == model.past.size and pad.redo_count() == model.future.size
+    expect pad.can_undo() != model.past.is_empty() and pad.can_redo() != model.future.is_empty()
+    expect pad.next_undo()
+      == if model.past.is_empty() { none } else { some(model.now.commands[..]) }
+    expect pad.next_redo() == model.future.first()?.commands
     expect pad.size() == model.size()
     expect pad.is_clean() == (model.saved_serial == model.now.serial)
     expect versions(pad) == model.all().map(version => version.text)
@@ -160,8 +182,8 @@ fn expect_agreement(actions: [Action], limit: Limit, counts_bytes: Bool) {
   }
 }
 
-test "it agrees with the model" (actions: List<Action>, limit: Limit, counts_bytes: Bool) {
-  expect_agreement(actions, limit, counts_bytes)
+test "it agrees with the model" (actions: List<Action>, setup: Setup) {
+  expect_agreement(actions, setup)
 }
 
 const write_a = Line { work: :change(:write(:a)), is_caught: false }
@@ -178,18 +200,43 @@ const common_actions: List<Action> = [
   :end_run,
 ]
 
-test "it agrees with the model in every short session" {
-  limit = each(1, 2, 3)
-  counts_bytes = each(false, true)
-  choices = common_actions.size
-  for session in 0..choices.pow(4) {
-    actions = List.filled_by(4, turn => common_actions[session / choices.pow(turn) % choices])
-    expect_agreement(actions, limit, counts_bytes)
+// These make steps that have no bytes, and runs that shrink, even to nothing.
+const shrinking_actions: List<Action> = [
+  :change(:write(:ab)),
+  :change(:write(:empty)),
+  :change(:erase(:b)),
+  :change(:erase(:ab)),
+  :group([Line { work: :change(:write(:empty)), is_caught: false }]),
+  :undo,
+  :redo,
+  :save,
+]
+
+fn expect_agreement_in_short_sessions(choices: [Action], setup: Setup) {
+  for session in 0..choices.size.pow(4) {
+    actions = List.filled_by(4, turn => choices[session / choices.size.pow(turn) % choices.size])
+    expect_agreement(actions, setup)
   }
 }
 
+test "it agrees with the model in every short session" {
+  setup = Setup { limit: each(1, 2, 3), counts_bytes: each(false, true), merges_backspace: false }
+  expect_agreement_in_short_sessions(common_actions, setup)
+}
+
+test "it agrees with the model in every short session whose steps shrink or have no size" {
+  setup = Setup { limit: each(1, 2, 3), counts_bytes: true, merges_backspace: true }
+  expect_agreement_in_short_sessions(shrinking_actions, setup)
+}
+
 test "it agrees with the model in a long session" {
+  merges_backspace = each(false, true)
+  choices = if merges_backspace { common_actions + shrinking_actions } else { common_actions }
   var rng = random.new(1), actions = List<Action>()
-  for _ in 0..3000 { actions.push(common_actions[rng.below(common_actions.size)]) }
-  expect_agreement(actions, each(4, 20), each(false, true))
+  for _ in 0..3000 { actions.push(choices[rng.below(choices.size)]) }
+  expect_agreement(actions, Setup {
+    limit: each(4, 20),
+    counts_bytes: each(false, true),
+    merges_backspace,
+  })
 }

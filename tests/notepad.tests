@@ -33,6 +33,19 @@ fn merge(earlier: Edit, later: Edit) -> Edit? {
 // With these rules, a run of writing is one step.
 pub fn merging() -> Rules<Text, Edit, Problem> { Rules { ..rules(), merge } }
 
+fn merge_with_backspace(earlier: Edit, later: Edit) -> Edit? {
+  if earlier is :write(typed) and later is :erase(end) {
+    return :write(try typed.strip_suffix(end))
+  }
+
+  merge(earlier, later)
+}
+
+// With these, erasing what a run wrote joins it too, and so makes its step smaller.
+pub fn backspacing() -> Rules<Text, Edit, Problem> {
+  Rules { ..rules(), merge: merge_with_backspace }
+}
+
 // Measures a step by how much text it holds.
 pub fn bytes_in(commands: [Edit]) -> Size {
   commands.sum(command => match command {
