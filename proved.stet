@@ -1,40 +1,152 @@
-// This file is only here for the proofs, and the package's users can't import it.
-//
-// A claim is only proved for the functions that the package itself gives a History. With just the
-// defaults, nothing would be refused or merged. These rules look their answers up in tables that
-// may hold anything, so the proofs cover every way of refusing, merging and measuring.
-import ./undo_history { History, Limit, Rules }
+// What a History does to its state. This file is only here for the proofs, and the package's users
+// can't import it.
+import ./proofs/any_rules {
+  AnyRules, Command, Reason, Sizes, State, Table, accepts, any_rules, applied,
+  apply_all_gives_after, is_faithful, leads, reverse_all_gives_before,
+}
+import ./undo_history { History, Limit, Refused }
 
-pub type Table = Map<(Int, Int), Int>
-pub type AnyHistory = History<Int, Int, Int>
+pub type AnyHistory = History<State, Command, Reason>
 
-fn look_up(first: Int, second: Int, answers: Table) -> Int? { answers.get((first, second)) }
-
-fn change(edit state: Int, command: Int, answers: Table) {
-  state = look_up(state, command, answers) else state
+pub fn any_history(state: State, limit: Limit, tables: [Table; 4], sizes: Sizes) -> AnyHistory {
+  AnyHistory.new(state, any_rules(tables, sizes), limit)
 }
 
-fn measure(commands: [Int], sizes: Map<List<Int>, Size>) -> Size { sizes.get(commands) else 1 }
+// A program that uses a History with faithful rules, and makes any calls in any order.
+pub type Session {
+  history: AnyHistory,
+  // What the user had at each position that undo and redo can reach, oldest first.
+  versions: ProofOnly<List<State>>,
+  // The state as it was at the last save.
+  on_disk: State,
+}
+  claim is_faithful(@history.rules)
+  // The state is always just what the user had at this position.
+  claim @versions.size == @history.timeline.steps.size + 1
+  claim @history.state() == @versions[@history.timeline.position]
+  claim every at, step in @history.timeline.steps.items() {
+    leads(@history.rules, @versions[at], step.commands, @versions[at + 1])
+  }
+  claim if @history.timeline.saved is some(at) { @versions[at] == @on_disk }
 
-pub fn any_history(
-  state: Int,
-  limit: Limit,
-  tables: [Table; 4],
-  sizes: Map<List<Int>, Size>,
-) -> AnyHistory {
-  rules = Rules {
-    apply: change(_, _, tables[0]),
-    reverse: change(_, _, tables[1]),
-    check: look_up(_, _, tables[2]),
-    merge: look_up(_, _, tables[3]),
-    size_of: measure(_, sizes),
+pub fn Session.new(state: State, rules: AnyRules, limit: Limit) -> Session {
+  proved require is_faithful(rules)
+  claim result.versions == [state]
+
+  Session {
+    history: AnyHistory.new(state, rules, limit),
+    versions: proof_only([state]),
+    on_disk: state,
+  }
+}
+
+pub fn Session.perform(edit self, command: Command) fails Refused<Reason> {
+  spec rules = (old @history).rules
+  spec next = applied(rules, (old @history).state(), command)
+
+  // A command that joins a run replaces the newest version, and any other comes after it.
+  spec kept = (old @history).timeline.position + if (old self).joins_run(command) { 0 } else { 1 }
+
+  claim succeeds == accepts(rules, (old @history).state(), command)
+  claim if fails {
+    identical(self, old self)
+  } else {
+    @is_at_end_of((old @versions)[..kept] + [next])
   }
 
-  AnyHistory.new(state, rules, limit)
+  spec wanted = @versions[..kept] + [next]
+  @history.perform(command)
+  @versions = proof_only(newest(wanted, @history.timeline.steps.size + 1))
+}
+
+// A run goes on if `merge` gives a command that's within the limit.
+spec fn Session.joins_run(self, command: Command) -> Bool {
+  @history.timeline.is_run_open
+    and @history.next_undo() is some([earlier])
+    and @history.rules.merge(earlier, command) is some(both)
+    and @history.rules.size_of([both]) <= @history.timeline.limit
+}
+
+// Whether the user is at the last of these versions, and can undo to one or more of those before
+// it.
+spec fn Session.is_at_end_of(self, wanted: [State]) -> Bool {
+  2 <= @versions.size <= wanted.size
+    and @versions == newest(wanted, @versions.size)
+    and @history.timeline.position == @versions.size - 1
+}
+
+spec fn newest(versions: [State], count: Int) -> [State] {
+  require 0 <= count <= versions.size
+
+  versions[versions.size - count..]
+}
+
+pub fn Session.undo(edit self) {
+  claim @versions == old @versions
+  claim @history.undo_count() == max((old @history).undo_count() - 1, 0)
+
+  proof if @history.next_undo() is some(commands) {
+    reverse_all_gives_before(@history.rules, @history.state(), commands)
+  }
+
+  @history.undo()
+}
+
+pub fn Session.redo(edit self) {
+  claim @versions == old @versions
+  claim @history.redo_count() == max((old @history).redo_count() - 1, 0)
+
+  proof if @history.next_redo() is some(commands) {
+    apply_all_gives_after(@history.rules, @history.state(), commands)
+  }
+
+  @history.redo()
+}
+
+pub fn Session.is_clean(self) -> Bool {
+  // The user is never told that their work is saved when it isn't.
+  claim if result { @history.state() == @on_disk }
+
+  @history.is_clean()
+}
+
+pub fn Session.save(edit self) {
+  claim @history.is_clean() and @on_disk == (old @history).state()
+  claim @versions == old @versions and @history.undo_count() == (old @history).undo_count()
+
+  @on_disk = @history.state()
+  @history.mark_saved()
+}
+
+pub fn Session.forget_saved(edit self) {
+  claim @versions == old @versions and @history.undo_count() == (old @history).undo_count()
+
+  @history.forget_saved()
+}
+
+pub fn Session.end_run(edit self) {
+  claim @versions == old @versions and @history.undo_count() == (old @history).undo_count()
+
+  @history.end_run()
+}
+
+// Undoing and then redoing restores the state, and so does redoing and then undoing.
+pub fn Session.undo_and_redo(edit self) {
+  claim if (old @history).can_undo() { @history.state() == (old @history).state() }
+
+  @undo()
+  @redo()
+}
+
+pub fn Session.redo_and_undo(edit self) {
+  claim if (old @history).can_redo() { @history.state() == (old @history).state() }
+
+  @redo()
+  @undo()
 }
 
 // Runs a group that has an inner group, and may catch failures and carry on.
-pub fn any_group(edit history: AnyHistory, outer: [Int], inner: [Int], catches: Bool) {
+pub fn any_group(edit history: AnyHistory, outer: [Command], inner: [Command], catches: Bool) {
   history.group((edit group) => {
     for command in outer {
       group.perform(command) catch problem {

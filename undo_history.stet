@@ -39,11 +39,11 @@ fn merge_none<Command: Owned>(_earlier: Command, _later: Command) -> Command? { 
 
 fn count_as_one<Command: Owned>(_commands: [Command]) -> Size { 1 }
 
-fn Rules.apply_all(self, edit state: State, commands: [Command]) {
+internal fn Rules.apply_all(self, edit state: State, commands: [Command]) {
   for command in commands { @apply(edit state, command) }
 }
 
-fn Rules.reverse_all(self, edit state: State, commands: [Command]) {
+internal fn Rules.reverse_all(self, edit state: State, commands: [Command]) {
   for command in reverse commands { @reverse(edit state, command) }
 }
 
@@ -61,10 +61,10 @@ Refused<Reason: Owned + Copy + Shown> is Shown {
 }
 
 pub type History<State: Owned, Command: Owned, Reason: Owned + Copy = Text> {
-  rules: Rules<State, Command, Reason>,
+  internal readonly rules: Rules<State, Command, Reason>,
   // This is only none during a call of `group`, whose Group has the state.
   current: State?,
-  timeline: Timeline<Command>,
+  internal readonly timeline: Timeline<Command>,
 }
   claim @current is not none
   claim @timeline.fits()
@@ -88,7 +88,11 @@ pub fn History.new(
 }
 
 // Lends the current state, without copying it.
-pub fn History.state(self) -> read State { @current else state_is_away() }
+pub fn History.state(self) -> read State {
+  claim never panics
+
+  @current else state_is_away()
+}
 
 fn state_is_away() -> never { panic("a History has its state between calls") }
 
