@@ -1,8 +1,9 @@
 // What a History does to its state. This file is only here for the proofs, and the package's users
 // can't import it.
+import ./proofs/any_body { Body, GaveUp, kept_by, run }
 import ./proofs/any_rules {
-  AnyRules, Command, Reason, Sizes, State, Table, accepts, any_rules, applied,
-  apply_all_gives_after, is_faithful, leads, reverse_all_gives_before,
+  AnyRules, Command, Reason, Sizes, State, Table, accepts, after, any_rules, applied,
+  apply_all_gives_after, is_faithful, leads, links, one_command_leads, reverse_all_gives_before,
 }
 import ./undo_history { History, Limit, Refused }
 
@@ -56,7 +57,62 @@ pub fn Session.perform(edit self, command: Command) fails Refused<Reason> {
 
   spec wanted = @versions[..kept] + [next]
   @history.perform(command)
+
+  // The newest step leads to the new state, and the others have only moved down.
+  spec steps = @history.timeline.steps.items()
+  spec dropped = kept - steps.size
+  prove 0 <= dropped < kept
+  prove if (old self).joins_run(command) {
+    (old @history).next_undo() is some([earlier])
+      and links(rules, wanted[kept - 1], earlier, (old @history).state())
+  } by {
+    one_command_leads(
+      rules,
+      wanted[kept - 1],
+      (old @history).timeline.steps[kept - 1].commands[0],
+      (old @history).state(),
+    )
+  }
+
+  prove steps[steps.size - 1].commands is [only] and links(rules, wanted[kept - 1], only, next)
+  prove leads(rules, wanted[kept - 1], steps[steps.size - 1].commands, next) by {
+    one_command_leads(rules, wanted[kept - 1], steps[steps.size - 1].commands[0], next)
+  }
+
+  prove every at in 0..steps.size - 1 { steps[at] == (old @history).timeline.steps[at + dropped] }
+  prove every at, step in steps {
+    leads(rules, wanted[at + dropped], step.commands, wanted[at + dropped + 1])
+  }
+
   @versions = proof_only(newest(wanted, @history.timeline.steps.size + 1))
+}
+
+pub fn Session.group(edit self, body: Body) fails Refused<Reason> | GaveUp {
+  spec was = old @history
+  spec kept = kept_by(body, was.rules, was.state())
+
+  claim succeeds == (kept is not none)
+
+  // A group either adds one step, which has all that it did, or else leaves no trace.
+  claim if kept is some(commands) and commands.size > 0 {
+    @history.next_undo() == some(commands)
+      and not @history.is_clean()
+      and @is_at_end_of(
+        (old @versions)[..=was.undo_count()] + [after(was.rules, was.state(), commands)]
+      )
+  } else {
+    identical(self, old self)
+  }
+
+  spec earlier = @versions[..=was.undo_count()]
+  @history.group((edit group) => run(edit group, body))
+  @versions = proof_only(
+    if kept is some([_, ..]) {
+      newest(earlier + [@history.state()], @history.timeline.steps.size + 1)
+    } else {
+      @versions
+    }
+  )
 }
 
 // A run goes on if `merge` gives a command that's within the limit.
@@ -143,19 +199,4 @@ pub fn Session.redo_and_undo(edit self) {
 
   @redo()
   @undo()
-}
-
-// Runs a group that has an inner group, and may catch failures and carry on.
-pub fn any_group(edit history: AnyHistory, outer: [Command], inner: [Command], catches: Bool) {
-  history.group((edit group) => {
-    for command in outer {
-      group.perform(command) catch problem {
-        if not catches { fail problem }
-      }
-    }
-
-    group.group((edit nested) => for command in inner { nested.perform(command) }) catch problem {
-      if not catches { fail problem }
-    }
-  })
 }

@@ -234,12 +234,12 @@ spec fn History.has_only_moved(self, was: History<State, Command, Reason>, dista
 // A body that overwrote its Group would change the state behind undo's back. So a Group is unique,
 // which rules out a copy, and it borrows from its History, which rules out a swap with another's.
 pub unique type Group<State: Owned, Command: Owned, Reason: Owned + Copy = Text> {
-  rules: read Rules<State, Command, Reason>,
+  internal readonly rules: read Rules<State, Command, Reason>,
   current: State,
   // What the open groups have applied so far, oldest first.
-  commands: List<Command> = [],
+  internal readonly commands: List<Command> = [],
   // Why the innermost open group is bound to fail, even if its body catches the failure.
-  refusal: Reason? = none,
+  internal readonly refusal: Reason? = none,
 }
 
 // Lends the state, with the group's commands so far applied to it.

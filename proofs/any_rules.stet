@@ -102,13 +102,45 @@ pub spec fn leads(rules: AnyRules, from: State, commands: [Command], to: State) 
   after(rules, from, commands) == to and before(rules, to, commands) == from
 }
 
+pub proof fn one_command_leads(rules: AnyRules, from: State, command: Command, to: State) {
+  claim leads(rules, from, [command], to) == links(rules, from, command, to)
+}
+
+pub proof fn leads_on(
+  rules: AnyRules,
+  from: State,
+  first: [Command],
+  middle: State,
+  second: [Command],
+  to: State,
+) {
+  about leads(rules, from, first, middle), leads(rules, middle, second, to)
+
+  require leads(rules, from, first, middle), leads(rules, middle, second, to)
+
+  claim leads(rules, from, first + second, to)
+
+  after_both(rules, from, first, second)
+  before_both(rules, to, first, second)
+}
+
+proof fn after_both(rules: AnyRules, state: State, first: [Command], second: [Command]) {
+  claim after(rules, state, first + second) == after(rules, after(rules, state, first), second)
+}
+
+proof fn before_both(rules: AnyRules, state: State, first: [Command], second: [Command]) {
+  claim before(rules, state, first + second) == before(rules, before(rules, state, second), first)
+}
+
 // The package's two loops over commands work out `after` and `before`. That can't be claimed where
 // they're written, since a claim there couldn't copy the state.
 pub proof fn apply_all_gives_after(rules: AnyRules, state: State, commands: [Command]) {
+  about after(rules, state, commands)
   claim all_applied(rules, state, commands) == after(rules, state, commands)
 }
 
 pub proof fn reverse_all_gives_before(rules: AnyRules, state: State, commands: [Command]) {
+  about before(rules, state, commands)
   claim all_reversed(rules, state, commands) == before(rules, state, commands)
 }
 
