@@ -29,6 +29,10 @@ pub type Session {
     leads(@history.rules, @versions[at], step.commands, @versions[at + 1])
   }
   claim if @history.timeline.saved is some(at) { @versions[at] == @on_disk }
+  // The limit is on the sizes that `size_of` gives.
+  claim every step in @history.timeline.steps.items() {
+    step.size == @history.rules.size_of(step.commands)
+  }
 
 pub fn Session.new(state: State, rules: AnyRules, limit: Limit) -> Session {
   proved require is_faithful(rules)
@@ -52,7 +56,7 @@ pub fn Session.perform(edit self, command: Command) fails Refused<Reason> {
   claim if fails {
     identical(self, old self)
   } else {
-    @is_at_end_of((old @versions)[..kept] + [next])
+    @is_at_end_of((old @versions)[..kept] + [next]) and @keeps_all_it_can(old @history, kept)
   }
 
   spec wanted = @versions[..kept] + [next]
@@ -100,6 +104,7 @@ pub fn Session.group(edit self, body: Body) fails Refused<Reason> | GaveUp {
       and @is_at_end_of(
         (old @versions)[..=was.undo_count()] + [after(was.rules, was.state(), commands)]
       )
+      and @keeps_all_it_can(was, was.undo_count() + 1)
   } else {
     identical(self, old self)
   }
@@ -129,6 +134,26 @@ spec fn Session.is_at_end_of(self, wanted: [State]) -> Bool {
   2 <= @versions.size <= wanted.size
     and @versions == newest(wanted, @versions.size)
     and @history.timeline.position == @versions.size - 1
+}
+
+// After a new step that follows the first `count` of the old versions, whether the limit dropped
+// none of those that there was room for, and the saved one is still marked if it's left.
+spec fn Session.keeps_all_it_can(self, was: AnyHistory, count: Int) -> Bool {
+  now = @history.timeline
+  dropped = count - now.steps.size
+  was_needed = if was.timeline.steps.get(dropped - 1) is some(lost) {
+    now.size + lost.size > now.limit
+  } else {
+    true
+  }
+
+  marker_is_right = if was.timeline.saved is some(at) and dropped <= at < count {
+    now.saved == at - dropped
+  } else {
+    now.saved is none
+  }
+
+  was_needed and marker_is_right
 }
 
 spec fn newest(versions: [State], count: Int) -> [State] {

@@ -68,7 +68,13 @@ pub type History<State: Owned, Command: Owned, Reason: Owned + Copy = Text> {
 }
   claim @current is not none
   claim @timeline.fits()
-  claim every pub method { @timeline.limit == (old @timeline).limit }
+  claim every pub method {
+    @timeline.limit == (old @timeline).limit and identical(@rules, old @rules)
+  }
+  // Once the saved position can't be reached, only a save makes the history clean again.
+  claim every pub method except [mark_saved] {
+    if (old @timeline).saved is none { @timeline.saved is none }
+  }
   // The timeline is only clean on its saved path, and nothing but a save changes that path.
   claim every pub method except [mark_saved] {
     identical(@timeline.saved_path, (old @timeline).saved_path)
@@ -100,7 +106,7 @@ fn state_is_away() -> never { panic("a History has its state between calls") }
 // new step, unless it continues a run and `merge` joins it to the step before.
 pub fn History.perform(edit self, take command: Command) fails Refused<Reason> {
   claim fails == ((old @rules).check((old self).state(), old command) is not none)
-  claim if fails { identical(self, old self) } else { @is_at_new_step() }
+  claim if fails { identical(self, old self) } else { @is_at_new_step() and @timeline.is_run_open }
 
   // The first command after a save is never merged into the saved step.
   claim if succeeds and (old self).is_clean() {
@@ -134,7 +140,11 @@ fn History.measured(self, take commands: List<Command>) -> Step<Command> {
 
 // Keeps the next command from being merged with the last, as after a pause in typing or at the end
 // of a stroke. An undo, a redo, a save and a group's step all end a run too.
-pub fn History.end_run(edit self) { @timeline.end_run() }
+pub fn History.end_run(edit self) {
+  claim @has_only_moved(old self, 0)
+
+  @timeline.end_run()
+}
 
 // Makes one step of the commands that `body` performs. If one is refused, or `body` fails, they're
 // all reversed and the history is as it was. A group with no commands adds no step.
@@ -142,7 +152,9 @@ pub fn History.group<State: Owned, Command: Owned, Reason: Owned + Copy, E>(
   edit self,
   body: fn(edit Group<State, Command, Reason>) fails Refused<Reason> | E,
 ) fails Refused<Reason> | E {
-  claim identical(@timeline, old @timeline) or (succeeds and @is_at_new_step())
+  // Which of these it is, and what happens to the state, is claimed in proved.stet.
+  claim identical(@timeline, old @timeline)
+    or (succeeds and @is_at_new_step() and not @timeline.is_run_open)
 
   // The timeline isn't touched until the group has succeeded, so only the state needs restoring.
   var draft = Group { rules: @rules, current: @current.take() else state_is_away() }
@@ -208,24 +220,34 @@ pub fn History.is_clean(self) -> Bool {
 
 // Records that the current state has been saved.
 pub fn History.mark_saved(edit self) {
-  claim @is_clean()
+  claim @is_clean() and @has_same_steps(old self) and not @timeline.is_run_open
 
   @timeline.mark_saved()
 }
 
 // Records that no position matches what's saved, as when a document was recovered after a crash, or
 // its file has been deleted. The history is dirty until the next save.
-pub fn History.forget_saved(edit self) { @timeline.forget_saved() }
+pub fn History.forget_saved(edit self) {
+  claim @timeline.saved is none and @has_same_steps(old self)
+
+  @timeline.forget_saved()
+}
 
 spec fn History.is_at_new_step(self) -> Bool {
   0 < @timeline.position == @timeline.steps.size and not @is_clean()
 }
 
-// Whether the position has moved this far, and the steps and the saved marker are as they were.
+spec fn History.has_same_steps(self, was: History<State, Command, Reason>) -> Bool {
+  identical(@timeline.steps, was.timeline.steps) and @timeline.position == was.timeline.position
+}
+
+// Whether the position has moved this far and any run has ended, while the steps and the saved
+// marker are as they were.
 spec fn History.has_only_moved(self, was: History<State, Command, Reason>, distance: Int) -> Bool {
   @timeline.position == was.timeline.position + distance
     and identical(@timeline.steps, was.timeline.steps)
     and @timeline.saved == was.timeline.saved
+    and not @timeline.is_run_open
 }
 
 // A step that's still being made. A group's body gets this in place of the History, so it has no
