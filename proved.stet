@@ -52,6 +52,7 @@ pub fn Session.perform(edit self, command: Command) fails Refused<Reason> {
   // A command that joins a run replaces the newest version, and any other comes after it.
   spec kept = (old @history).timeline.position + if (old self).joins_run(command) { 0 } else { 1 }
 
+  claim never panics
   claim succeeds == accepts(rules, (old @history).state(), command)
   claim if fails {
     identical(self, old self)
@@ -95,6 +96,7 @@ pub fn Session.group(edit self, body: Body) fails Refused<Reason> | GaveUp {
   spec was = old @history
   spec kept = kept_by(body, was.rules, was.state())
 
+  claim never panics except ["deep recursion"]
   claim succeeds == (kept is not none)
 
   // A group either adds one step, which has all that it did, or else leaves no trace.
@@ -162,9 +164,9 @@ spec fn newest(versions: [State], count: Int) -> [State] {
   versions[versions.size - count..]
 }
 
-pub fn Session.undo(edit self) {
-  claim @versions == old @versions
-  claim @history.undo_count() == max((old @history).undo_count() - 1, 0)
+pub fn Session.undo(edit self) -> ignorable Bool {
+  claim never panics
+  claim result == (old @history).can_undo() and @has_moved(old self, if result { -1 } else { 0 })
 
   proof if @history.next_undo() is some(commands) {
     reverse_all_gives_before(@history.rules, @history.state(), commands)
@@ -173,9 +175,9 @@ pub fn Session.undo(edit self) {
   @history.undo()
 }
 
-pub fn Session.redo(edit self) {
-  claim @versions == old @versions
-  claim @history.redo_count() == max((old @history).redo_count() - 1, 0)
+pub fn Session.redo(edit self) -> ignorable Bool {
+  claim never panics
+  claim result == (old @history).can_redo() and @has_moved(old self, if result { 1 } else { 0 })
 
   proof if @history.next_redo() is some(commands) {
     apply_all_gives_after(@history.rules, @history.state(), commands)
@@ -192,36 +194,70 @@ pub fn Session.is_clean(self) -> Bool {
 }
 
 pub fn Session.save(edit self) {
-  claim @history.is_clean() and @on_disk == (old @history).state()
-  claim @versions == old @versions and @history.undo_count() == (old @history).undo_count()
+  claim never panics
+  claim @history.is_clean() and @on_disk == (old @history).state() and @has_moved(old self, 0)
 
   @on_disk = @history.state()
   @history.mark_saved()
 }
 
 pub fn Session.forget_saved(edit self) {
-  claim @versions == old @versions and @history.undo_count() == (old @history).undo_count()
+  claim never panics
+  claim not @history.is_clean() and @has_moved(old self, 0)
 
   @history.forget_saved()
 }
 
 pub fn Session.end_run(edit self) {
-  claim @versions == old @versions and @history.undo_count() == (old @history).undo_count()
+  claim never panics
+  claim not @history.timeline.is_run_open and @has_moved(old self, 0)
 
   @history.end_run()
 }
 
-// Undoing and then redoing restores the state, and so does redoing and then undoing.
-pub fn Session.undo_and_redo(edit self) {
-  claim if (old @history).can_undo() { @history.state() == (old @history).state() }
-
-  @undo()
-  @redo()
+// Whether the user has moved this far among the same versions.
+spec fn Session.has_moved(self, was: Session, distance: Int) -> Bool {
+  @versions == was.versions
+    and @history.timeline.position == was.history.timeline.position + distance
 }
 
-pub fn Session.redo_and_undo(edit self) {
-  claim if (old @history).can_redo() { @history.state() == (old @history).state() }
+// The rest are a user's promises, in terms of the state alone. Each holds at any point in a
+// session.
 
-  @redo()
-  @undo()
+// Redo brings back just what was undone.
+pub fn undo_then_redo(edit session: Session) -> Bool {
+  claim result
+
+  had = session.history.state()
+  not session.undo() or (session.redo() and session.history.state() == had)
+}
+
+pub fn redo_then_undo(edit session: Session) -> Bool {
+  claim result
+
+  had = session.history.state()
+  not session.redo() or (session.undo() and session.history.state() == had)
+}
+
+// One undo takes back a whole group, however small the limit is.
+pub fn group_then_undo(edit session: Session, body: Body) -> Bool {
+  claim result
+
+  had = session.history.state()
+  session.group(body) catch _ { return session.history.state() == had }
+  session.history.state() == had
+    or (not session.is_clean() and session.undo() and session.history.state() == had)
+}
+
+// Typing after a save never joins the typing before it, so undo stops at what was saved.
+pub fn save_perform_then_undo(edit session: Session, command: Command) -> Bool {
+  claim result
+
+  saved = session.history.state()
+  session.save()
+  session.perform(command) catch _ { return session.is_clean() }
+  not session.is_clean()
+    and session.undo()
+    and session.is_clean()
+    and session.history.state() == saved
 }

@@ -68,6 +68,7 @@ pub type History<State: Owned, Command: Owned, Reason: Owned + Copy = Text> {
 }
   claim @current is not none
   claim @timeline.fits()
+  claim if @timeline.is_run_open { @timeline.steps[@timeline.position - 1].commands.size == 1 }
   claim every pub method {
     @timeline.limit == (old @timeline).limit and identical(@rules, old @rules)
   }
