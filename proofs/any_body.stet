@@ -37,16 +37,35 @@ pub spec fn kept_by(body: Body, rules: AnyRules, state: State) -> List<Command>?
   }
 }
 
+// Whether a group has only gained commands, and those are all that has changed its state.
+spec fn follows(now: AnyGroup, was: AnyGroup) -> Bool {
+  opaque
+
+  identical(now.rules, was.rules)
+    and was.commands.is_prefix_of(now.commands)
+    and leads(was.rules, was.state(), now.commands[was.commands.size..], now.state())
+}
+
+proof fn follows_through(now: AnyGroup, middle: AnyGroup, was: AnyGroup) {
+  about follows(now, middle), follows(middle, was)
+
+  require follows(now, middle), follows(middle, was)
+
+  claim follows(now, was)
+
+  first = middle.commands[was.commands.size..]
+  second = now.commands[middle.commands.size..]
+  prove now.commands[was.commands.size..] == first + second
+  leads_on(was.rules, was.state(), first, middle.state(), second, now.state())
+}
+
 pub fn run(edit group: AnyGroup, body: Body) fails Refused<Reason> | GaveUp {
   spec was = old group
   spec start = was.commands.size
 
   claim identical(group.rules, was.rules) and was.commands.is_prefix_of(group.commands)
   claim if was.refusal is not none { group.refusal is not none }
-  claim if is_faithful(was.rules) {
-    leads(was.rules, was.state(), group.commands[start..], group.state())
-  }
-
+  claim if is_faithful(was.rules) { follows(group, was) }
   claim if is_faithful(was.rules) and was.refusal is none {
     if succeeds and group.refusal is none {
       kept_by(body, was.rules, was.state()) == some(group.commands[start..])
@@ -63,6 +82,7 @@ pub fn run(edit group: AnyGroup, body: Body) fails Refused<Reason> | GaveUp {
         if on_failure is :stop { fail problem }
       }
 
+      prove if is_faithful(was.rules) { follows(group, was) }
       run(edit group, rest)
     }
     :inner(inner, on_failure, rest) => {
@@ -70,6 +90,7 @@ pub fn run(edit group: AnyGroup, body: Body) fails Refused<Reason> | GaveUp {
         if on_failure is :stop { fail problem }
       }
 
+      prove if is_faithful(was.rules) { follows(group, was) }
       run(edit group, rest)
     }
   }

@@ -85,6 +85,22 @@ spec fn merges_faithfully(rules: AnyRules) -> Bool {
   }
 }
 
+// Rules that change the state, refuse and merge can be faithful, so the claims that suppose it
+// aren't empty. These are a counter's.
+pub proof fn counting_is_faithful() { claim is_faithful(counting()) }
+
+pub fn counting() -> AnyRules {
+  Rules { apply: add, reverse: subtract, check: refuse_overflow, merge: add_up }
+}
+
+fn add(edit total: State, amount: Command) { total +%= amount }
+fn subtract(edit total: State, amount: Command) { total -%= amount }
+fn add_up(earlier: Command, later: Command) -> Command? { earlier +% later }
+
+fn refuse_overflow(total: State, amount: Command) -> Reason? {
+  if total.checked_add(amount) is none { amount } else { none }
+}
+
 // The state after applying these commands, from the first to the last.
 pub spec fn after(rules: AnyRules, state: State, commands: [Command]) -> State {
   last = commands.last() else return state
@@ -114,8 +130,6 @@ pub proof fn leads_on(
   second: [Command],
   to: State,
 ) {
-  about leads(rules, from, first, middle), leads(rules, middle, second, to)
-
   require leads(rules, from, first, middle), leads(rules, middle, second, to)
 
   claim leads(rules, from, first + second, to)
