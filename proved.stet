@@ -1,14 +1,19 @@
 // What a History does to its state. This file is only here for the proofs, and the package's users
 // can't import it.
+//
+// These claims can't be on History itself. They say what `apply` and `reverse` would give, which
+// takes a copy of the state, and a History's state needn't be copyable. So each method of Session
+// makes one call of the real History, with numbers for the state and the commands.
 import ./proofs/any_body { Body, GaveUp, kept_by, run }
 import ./proofs/any_rules {
-  AnyRules, Command, Reason, Sizes, State, Table, accepts, after, any_rules, applied,
-  apply_all_gives_after, is_faithful, leads, links, one_command_leads, reverse_all_gives_before,
+  AnyRules, Command, Reason, Sizes, State, Table, accepts, after, any_rules, applied, is_faithful,
+  leads, links,
 }
 import ./undo_history { History, Limit, Refused }
 
 pub type AnyHistory = History<State, Command, Reason>
 
+// Nothing calls this. Being public, it has the claims proved for all the rules that it could make.
 pub fn any_history(state: State, limit: Limit, tables: [Table; 4], sizes: Sizes) -> AnyHistory {
   AnyHistory.new(state, any_rules(tables, sizes), limit)
 }
@@ -25,9 +30,11 @@ pub type Session {
   // The state is always just what the user had at this position.
   claim @versions.size == @history.timeline.steps.size + 1
   claim @history.state() == @versions[@history.timeline.position]
+  // Each step goes from one version to the next, and back.
   claim every at, step in @history.timeline.steps.items() {
     leads(@history.rules, @versions[at], step.commands, @versions[at + 1])
   }
+  // The marker is only ever on the version that was saved.
   claim if @history.timeline.saved is some(at) { @versions[at] == @on_disk }
   // The limit is on the sizes that `size_of` gives.
   claim every step in @history.timeline.steps.items() {
@@ -63,31 +70,15 @@ pub fn Session.perform(edit self, command: Command) fails Refused<Reason> {
   spec wanted = @versions[..kept] + [next]
   @history.perform(command)
 
-  // The newest step leads to the new state, and the others have only moved down.
+  // Merged or not, the newest step is one command, which links the version before it to the new
+  // one.
   spec steps = @history.timeline.steps.items()
-  spec dropped = kept - steps.size
-  prove 0 <= dropped < kept
   prove if (old self).joins_run(command) {
     (old @history).next_undo() is some([earlier])
       and links(rules, wanted[kept - 1], earlier, (old @history).state())
-  } by {
-    one_command_leads(
-      rules,
-      wanted[kept - 1],
-      (old @history).timeline.steps[kept - 1].commands[0],
-      (old @history).state(),
-    )
   }
 
   prove steps[steps.size - 1].commands is [only] and links(rules, wanted[kept - 1], only, next)
-  prove leads(rules, wanted[kept - 1], steps[steps.size - 1].commands, next) by {
-    one_command_leads(rules, wanted[kept - 1], steps[steps.size - 1].commands[0], next)
-  }
-
-  prove every at in 0..steps.size - 1 { steps[at] == (old @history).timeline.steps[at + dropped] }
-  prove every at, step in steps {
-    leads(rules, wanted[at + dropped], step.commands, wanted[at + dropped + 1])
-  }
 
   @versions = proof_only(newest(wanted, @history.timeline.steps.size + 1))
 }
@@ -168,20 +159,12 @@ pub fn Session.undo(edit self) -> ignorable Bool {
   claim never panics
   claim result == (old @history).can_undo() and @has_moved(old self, if result { -1 } else { 0 })
 
-  proof if @history.next_undo() is some(commands) {
-    reverse_all_gives_before(@history.rules, @history.state(), commands)
-  }
-
   @history.undo()
 }
 
 pub fn Session.redo(edit self) -> ignorable Bool {
   claim never panics
   claim result == (old @history).can_redo() and @has_moved(old self, if result { 1 } else { 0 })
-
-  proof if @history.next_redo() is some(commands) {
-    apply_all_gives_after(@history.rules, @history.state(), commands)
-  }
 
   @history.redo()
 }

@@ -5,7 +5,6 @@
 import ../undo_history { Group, Refused }
 import ./any_rules {
   AnyRules, Command, Reason, State, accepts, after, applied, is_faithful, leads, leads_on,
-  reverse_all_gives_before,
 }
 
 pub type AnyGroup = Group<State, Command, Reason>
@@ -55,10 +54,10 @@ proof fn follows_through(now: AnyGroup, middle: AnyGroup, was: AnyGroup) {
 
   first = middle.commands[was.commands.size..]
   second = now.commands[middle.commands.size..]
-  prove now.commands[was.commands.size..] == first + second
   leads_on(was.rules, was.state(), first, middle.state(), second, now.state())
 }
 
+// Makes the body's calls on a real Group.
 pub fn run(edit group: AnyGroup, body: Body) fails Refused<Reason> | GaveUp {
   spec was = old group
   spec start = was.commands.size

@@ -118,10 +118,6 @@ pub spec fn leads(rules: AnyRules, from: State, commands: [Command], to: State) 
   after(rules, from, commands) == to and before(rules, to, commands) == from
 }
 
-pub proof fn one_command_leads(rules: AnyRules, from: State, command: Command, to: State) {
-  claim leads(rules, from, [command], to) == links(rules, from, command, to)
-}
-
 pub proof fn leads_on(
   rules: AnyRules,
   from: State,
@@ -134,12 +130,7 @@ pub proof fn leads_on(
 
   claim leads(rules, from, first + second, to)
 
-  after_both(rules, from, first, second)
   before_both(rules, to, first, second)
-}
-
-proof fn after_both(rules: AnyRules, state: State, first: [Command], second: [Command]) {
-  claim after(rules, state, first + second) == after(rules, after(rules, state, first), second)
 }
 
 proof fn before_both(rules: AnyRules, state: State, first: [Command], second: [Command]) {
