@@ -47,4 +47,5 @@ expect_refusal borrow-escapes 'swap(edit g, edit o)'
 expect_refusal borrow-escapes 'exchange(edit g, edit o)'
 expect_refusal borrow-escapes 'g.group((edit inner) => swap(edit inner, edit o))'
 expect_refusal private-field 'g.current = "OTHER"'
+expect_refusal private-field 'g.commands.clear()'
 expect_refusal edit-overlap 'mine.undo()'

@@ -60,3 +60,23 @@ test "two functions are enough, and neither states nor commands have to be copya
   expect drawing.state().strokes == 1
   expect drawing.undo() and drawing.state().strokes == 0
 }
+
+data Select { from: Int?, to: Int? }
+
+fn select(edit selected: Int?, command: Select) { selected = command.to }
+fn unselect(edit selected: Int?, command: Select) { selected = command.from }
+
+test "the state may itself be none" {
+  var selection = History<Int?, Select>.new(none, Rules { apply: select, reverse: unselect })
+  selection.group((edit group) => group.perform(Select { from: none, to: 7 }))
+  expect selection.state() == 7
+  selection.group((edit group) => group.perform(Select { from: 7, to: none }))
+  expect selection.state() is none and selection.undo_count() == 2
+}
+
+test "a group doesn't need a copyable state either" {
+  var drawing = History.new(Canvas { strokes: 0 }, Rules { apply: draw, reverse: rub_out })
+  drawing.group((edit group) => for _ in 0..3 { group.perform(Stroke {}) })
+  expect drawing.state().strokes == 3
+  expect drawing.undo() and drawing.state().strokes == 0
+}
