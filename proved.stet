@@ -80,6 +80,14 @@ pub fn Session.perform(edit self, command: Command) fails Refused<Reason> {
 
   prove steps[steps.size - 1].commands is [only] and links(rules, wanted[kept - 1], only, next)
 
+  // So it leads to the new state.
+  prove leads(rules, wanted[kept - 1], steps[steps.size - 1].commands, next)
+
+  // The other steps have only moved down, past those that were dropped.
+  spec dropped = kept - steps.size
+  prove dropped >= 0
+    and every at in 0..steps.size - 1 { steps[at] == (old @history).timeline.steps[at + dropped] }
+
   @versions = proof_only(newest(wanted, @history.timeline.steps.size + 1))
 }
 
