@@ -46,3 +46,53 @@ test "a step holds no memory for an inner group that failed" {
 
   expect size == 500 * tile_bytes
 }
+
+// One line of a group's body. An inner group's failure is always caught.
+type Line = one | many | give_up | inner(List<Line>)
+
+// Small and large work, which is kept or given up at each depth.
+const sample_lines: List<Line> = [
+  :one,
+  :many,
+  :give_up,
+  :inner([:many]),
+  :inner([:many, :give_up]),
+  :inner([:inner([:many]), :give_up]),
+  :inner([:inner([:many, :give_up]), :one]),
+]
+
+type NextCall = perform | undo | undo_and_redo | save
+
+fn run_lines(edit group: Group<Int, Tile>, lines: [Line]) {
+  for line in lines {
+    match line {
+      :one => group.perform(Tile {})
+      :many => lay_many(edit group)
+      :give_up => fail GaveUp {}
+      :inner(inner) => group.group((edit nested) => run_lines(edit nested, inner)) catch _ {}
+    }
+  }
+}
+
+test "memory stays in proportion to the limit, whatever is done over and over" {
+  body = [each(sample_lines), each(sample_lines)]
+  next_call = each(NextCall.all)
+  size = tasks.isolated(limits: memory_cap, () => {
+    var mosaic = new_mosaic()
+
+    // If each round held on to one large group, they'd be well over the cap.
+    for _ in 0..100 {
+      mosaic.group((edit group) => run_lines(edit group, body)) catch _ {}
+      match next_call {
+        :perform => mosaic.perform(Tile {})
+        :undo => mosaic.undo()
+        :undo_and_redo => if mosaic.undo() { mosaic.redo() }
+        :save => mosaic.mark_saved()
+      }
+    }
+
+    mosaic.size()
+  })
+
+  expect size <= limit_bytes
+}
