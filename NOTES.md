@@ -11,5 +11,5 @@
 3. Once I make a new change, nothing that I undid earlier can be redone on top of it.
 4. I'm never told that my work is saved when it isn't. If I can't get back to what I saved, it's unsaved until I save again.
 5. Typing after a save never joins the typing before it, so undo stops at what I saved.
-6. The history stays within its size limit, unless it holds a single step. It forgets the oldest steps first, and no more than it has to.
+6. The history stays within its size limit, unless it holds a single step. It forgets the oldest steps first, and no more than it has to. A step holds no memory for commands that it didn't keep.
 7. Nothing changes my document behind undo's back, not even a group's body.

@@ -135,6 +135,8 @@ fn History.merged_step(self, command: Command) -> Step<Command>? {
 }
 
 fn History.measured(self, take commands: List<Command>) -> Step<Command> {
+  // The limit can't see spare room, such as what a failed inner group's commands took up.
+  commands.shrink_to_fit()
   size = @rules.size_of(commands)
   Step { commands, size }
 }
