@@ -89,7 +89,7 @@ pub fn History.new(
   limit: Limit = no_limit,
 ) -> History<State, Command, Reason> {
   claim result.is_clean() and not result.can_undo() and not result.can_redo()
-  claim result.timeline.limit == limit
+  claim result.timeline.limit == limit and identical(result.rules, old rules)
 
   History { rules, current: some(state), timeline: Timeline.new(limit) }
 }
@@ -232,6 +232,7 @@ pub fn History.mark_saved(edit self) {
 // its file has been deleted. The history is dirty until the next save.
 pub fn History.forget_saved(edit self) {
   claim @timeline.saved is none and @has_same_steps(old self)
+  claim @timeline.is_run_open == (old @timeline).is_run_open
 
   @timeline.forget_saved()
 }
