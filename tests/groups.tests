@@ -61,6 +61,24 @@ test "a body can't save its group by catching a refusal" {
   expect versions(pad) == ["", "a", "ab"]
 }
 
+test "a group reports its first refusal, and not a later one" {
+  var pad = after_writing(["a"])
+  expect pad.group((edit group) => {
+    group.perform(:erase("q")) catch _ {}
+    group.perform(:erase("r"))
+  }) fails Refused { reason: :not_at_end("q") }
+}
+
+test "a body can report a refusal as a failure of its own" {
+  var pad = after_writing(["a"])
+  expect pad.group((edit group) => {
+    group.perform(:write("x"))
+    group.perform(:erase("q")) catch _ { fail Canceled {} }
+  }) fails Canceled {}
+
+  expect pad.state() == "a" and versions(pad) == ["", "a"]
+}
+
 test "an empty group adds no step, and keeps the redo steps" {
   var pad = after_writing(["a"])
   pad.undo()
