@@ -2,8 +2,9 @@
 
 ## Open questions
 - **How does a command fail?** SPEC.md names functions to apply, reverse and merge. An `apply` that failed halfway would leave a trace that no history could remove without copying the state. So `apply` can't fail, and a command fails when an optional `check`, which can only read the state, refuses it.
-- **Must a failed group restore the state even if a reversal is unfaithful?** That would take a copy of the state for every group. It's restored by reversing the group's commands, so it relies on `reverse` as undo does.
-- **What if one step is larger than the size limit?** SPEC.md doesn't say. It's kept, alone, since a huge change is the one that a user most wants to undo.
+- **Must a failed group restore the state even if a reversal is unfaithful?** That would take a copy of the state for every group. It's restored by reversing the group's commands, so it relies on `reverse` as undo does. With a wrong `reverse`, a failed group leaves a changed state that's still reported as clean.
+- **What if one step is larger than the size limit?** SPEC.md doesn't say. It's kept, alone, since a huge change is the one that a user most wants to undo. That drops every older step, and the next step drops the huge one, so one more keystroke leaves it beyond undo. Keeping it for longer would mean staying over the limit.
+- **Can a save finish after the user has made more changes?** SPEC.md doesn't say. `mark_saved` marks the position at the time of the call, so calling it when a background write ends would report the later changes as saved. README.md says how to avoid that. The alternative is a call that returns a token for the position, to mark once the write has ended.
 
 ## Rules that must always hold
 1. Undo takes me back to just what I had, and redo brings back just what I undid, as long as the program's reversals and merges are faithful.
