@@ -8,6 +8,7 @@ pub module
 // A panic here would cost a user their unsaved work.
 must only panic explicitly
 
+import ./gestures { Gestures }
 import ./timeline { Step, Timeline }
 
 // What a program's commands do. A Reason says why a command was refused.
@@ -65,6 +66,8 @@ pub type History<State: Owned, Command: Owned, Reason: Owned + Copy = Text> {
   // This is only none during a call of `group`, whose Group has the state.
   current: State?,
   internal readonly timeline: Timeline<Command>,
+  // Their commands come after the timeline's position, and only join it when they're committed.
+  internal readonly gestures: Gestures<Command>,
 }
   claim @current is not none
   claim @timeline.fits()
@@ -91,7 +94,7 @@ pub fn History.new(
   claim result.is_clean() and not result.can_undo() and not result.can_redo()
   claim result.timeline.limit == limit and identical(result.rules, old rules)
 
-  History { rules, current: some(state), timeline: Timeline.new(limit) }
+  History { rules, current: some(state), timeline: Timeline.new(limit), gestures: Gestures.new() }
 }
 
 // Lends the current state, without copying it.
@@ -104,7 +107,8 @@ pub fn History.state(self) -> read State {
 fn state_is_away() -> never { panic("a History has its state between calls") }
 
 // Applies a command, and discards the redo steps. If it's refused, nothing changes. It becomes a
-// new step, unless it continues a run and `merge` joins it to the step before.
+// new step, unless it continues a run and `merge` joins it to the step before. While a gesture is
+// open, it becomes part of that instead, and the steps are left alone.
 pub fn History.perform(edit self, take command: Command) fails Refused<Reason> {
   claim fails == ((old @rules).check((old self).state(), old command) is not none)
   claim if fails { identical(self, old self) } else { @is_at_new_step() and @timeline.is_run_open }
@@ -117,7 +121,9 @@ pub fn History.perform(edit self, take command: Command) fails Refused<Reason> {
   if @rules.check(@state(), command) is some(reason) { fail Refused { reason } }
   edit state = @current else state_is_away()
   @rules.apply(edit state, command)
-  if @merged_step(command) is some(step) {
+  if @gestures.is_open() {
+    @gestures.add(command)
+  } else if @merged_step(command) is some(step) {
     @timeline.extend_run(step)
   } else {
     @timeline.add(@measured([command]), opens_run: true)
@@ -150,7 +156,8 @@ pub fn History.end_run(edit self) {
 }
 
 // Makes one step of the commands that `body` performs. If one is refused, or `body` fails, they're
-// all reversed and the history is as it was. A group with no commands adds no step.
+// all reversed and the history is as it was. A group with no commands adds no step. While a gesture
+// is open, the commands become part of that instead.
 pub fn History.group<State: Owned, Command: Owned, Reason: Owned + Copy, E>(
   edit self,
   body: fn(edit Group<State, Command, Reason>) fails Refused<Reason> | E,
@@ -168,10 +175,44 @@ pub fn History.group<State: Owned, Command: Owned, Reason: Owned + Copy, E>(
 
   Group { current, commands, .. } = take draft
   @current = some(current)
-  if not commands.is_empty() { @timeline.add(@measured(commands), opens_run: false) }
+  if commands.is_empty() { return }
+  if @gestures.is_open() {
+    @gestures.add_group(commands)
+  } else {
+    @timeline.add(@measured(commands), opens_run: false)
+  }
 }
 
-// Takes back the latest step. Returns false, and changes nothing, if there's none.
+// Opens a gesture, such as a drag, inside any that are open already. Commands and groups change the
+// state as ever, but the steps are left alone until the outermost gesture is committed.
+pub fn History.begin_gesture(edit self) {
+  @timeline.end_run()
+  @gestures.begin()
+}
+
+// Closes the innermost gesture, and keeps its commands. They join the gesture around it, or else
+// make one step, as a group's do. Returns false, and changes nothing, if no gesture is open.
+pub fn History.commit_gesture(edit self) -> ignorable Bool {
+  if not @gestures.is_open() { return false }
+  commands = @gestures.commit()
+  if not commands.is_empty() { @timeline.add(@measured(commands), opens_run: false) }
+  true
+}
+
+// Closes the innermost gesture, and reverses its commands. Returns false, and changes nothing, if
+// no gesture is open.
+pub fn History.cancel_gesture(edit self) -> ignorable Bool {
+  if not @gestures.is_open() { return false }
+  edit state = @current else state_is_away()
+  @rules.reverse_all(edit state, @gestures.cancel())
+  true
+}
+
+// How many gestures are open.
+pub fn History.gesture_depth(self) -> Size { @gestures.starts.size }
+
+// Takes back the latest step. Returns false, and changes nothing, if there's none or a gesture is
+// open.
 pub fn History.undo(edit self) -> ignorable Bool {
   claim result == ((old @timeline).position > 0)
   claim if result { @has_only_moved(old self, -1) } else { identical(self, old self) }
@@ -183,7 +224,8 @@ pub fn History.undo(edit self) -> ignorable Bool {
   true
 }
 
-// Applies the step that was last undone. Returns false, and changes nothing, if there's none.
+// Applies the step that was last undone. Returns false, and changes nothing, if there's none or a
+// gesture is open.
 pub fn History.redo(edit self) -> ignorable Bool {
   claim result == ((old @timeline).position < (old @timeline).steps.size)
   claim if result { @has_only_moved(old self, 1) } else { identical(self, old self) }
@@ -197,8 +239,8 @@ pub fn History.redo(edit self) -> ignorable Bool {
 
 pub fn History.undo_count(self) -> Size { @timeline.position }
 pub fn History.redo_count(self) -> Size { @timeline.steps.size - @timeline.position }
-pub fn History.can_undo(self) -> Bool { @undo_count() > 0 }
-pub fn History.can_redo(self) -> Bool { @redo_count() > 0 }
+pub fn History.can_undo(self) -> Bool { @undo_count() > 0 and not @gestures.is_open() }
+pub fn History.can_redo(self) -> Bool { @redo_count() > 0 and not @gestures.is_open() }
 
 // The sum of the sizes of all the undo and redo steps.
 pub fn History.size(self) -> Int { @timeline.size }
@@ -218,7 +260,7 @@ pub fn History.next_redo(self) -> [Command]? {
 pub fn History.is_clean(self) -> Bool {
   claim result == (@timeline.saved == @timeline.position)
 
-  @timeline.is_clean()
+  @timeline.is_clean() and @gestures.commands.is_empty()
 }
 
 // Records that the current state has been saved.
@@ -226,6 +268,9 @@ pub fn History.mark_saved(edit self) {
   claim @is_clean() and @has_same_steps(old self) and not @timeline.is_run_open
 
   @timeline.mark_saved()
+
+  // The marker can't be put among a gesture's commands.
+  if not @gestures.commands.is_empty() { @timeline.forget_saved() }
 }
 
 // Records that no position matches what's saved, as when a document was recovered after a crash, or

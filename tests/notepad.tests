@@ -64,6 +64,21 @@ pub fn after_writing(
   pad
 }
 
+// Returns a history in which each of these has been written as a step of its own.
+pub fn after_steps(
+  words: [Str],
+  with_rules: Rules<Text, Edit, Problem> = merging(),
+  limit: Limit = no_limit,
+) -> Notepad {
+  var pad = Notepad.new("", with_rules, limit)
+  for word in words {
+    pad.perform(:write(word))
+    pad.end_run()
+  }
+
+  pad
+}
+
 // The text at each position that undo and redo can reach, oldest first.
 pub fn versions(pad: Notepad) -> List<Text> {
   var walker = copy pad
