@@ -7,23 +7,39 @@ pub type Gestures<Command: Owned> {
   pub readonly commands: List<Command> = [],
   // How many of the commands came before each open gesture, from the outermost to the innermost.
   pub readonly starts: List<Size> = [],
+  // Whether the next command may be merged into the newest one.
+  pub readonly is_run_open: Bool = false,
 }
 
 pub fn Gestures.new() -> Gestures<Command> { Gestures {} }
 
 pub fn Gestures.is_open(self) -> Bool { not @starts.is_empty() }
 
-pub fn Gestures.begin(edit self) { @starts.push(@commands.size) }
+pub fn Gestures.begin(edit self) {
+  @end_run()
+  @starts.push(@commands.size)
+}
 
 pub fn Gestures.add(edit self, take command: Command) {
   require @is_open()
 
   @commands.push(command)
+  @is_run_open = true
 }
+
+// Replaces the newest command with one that also does the run's next.
+pub fn Gestures.extend_run(edit self, take command: Command) {
+  require @is_run_open
+
+  @commands[@commands.size - 1] = command
+}
+
+pub fn Gestures.end_run(edit self) { @is_run_open = false }
 
 pub fn Gestures.add_group(edit self, take commands: List<Command>) {
   require @is_open()
 
+  @end_run()
   @commands.append(commands)
 }
 
@@ -32,6 +48,7 @@ pub fn Gestures.add_group(edit self, take commands: List<Command>) {
 pub fn Gestures.commit(edit self) -> List<Command> {
   require @is_open()
 
+  @end_run()
   @starts.pop()
   if @is_open() { return [] }
   replace(edit self, Gestures.new()).commands
@@ -41,6 +58,7 @@ pub fn Gestures.commit(edit self) -> List<Command> {
 pub fn Gestures.cancel(edit self) -> List<Command> {
   require @is_open()
 
+  @end_run()
   start = @starts.remove(@starts.size - 1)
   if @is_open() { return @commands.split_off(start) }
   replace(edit self, Gestures.new()).commands

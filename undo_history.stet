@@ -122,11 +122,23 @@ pub fn History.perform(edit self, take command: Command) fails Refused<Reason> {
   edit state = @current else state_is_away()
   @rules.apply(edit state, command)
   if @gestures.is_open() {
-    @gestures.add(command)
+    @add_to_gesture(command)
   } else if @merged_step(command) is some(step) {
     @timeline.extend_run(step)
   } else {
     @timeline.add(@measured([command]), opens_run: true)
+  }
+}
+
+// A gesture isn't measured until it's committed, so the limit never keeps its commands apart.
+fn History.add_to_gesture(edit self, take command: Command) {
+  require @gestures.is_open()
+
+  if @gestures.is_run_open
+      and @rules.merge(@gestures.commands[@gestures.commands.size - 1], command) is some(both) {
+    @gestures.extend_run(both)
+  } else {
+    @gestures.add(command)
   }
 }
 
@@ -148,11 +160,12 @@ fn History.measured(self, take commands: List<Command>) -> Step<Command> {
 }
 
 // Keeps the next command from being merged with the last, as after a pause in typing or at the end
-// of a stroke. An undo, a redo, a save and a group's step all end a run too.
+// of a stroke. An undo, a redo, a save, a group's step and each end of a gesture all end a run too.
 pub fn History.end_run(edit self) {
   claim @has_only_moved(old self, 0)
 
   @timeline.end_run()
+  @gestures.end_run()
 }
 
 // Makes one step of the commands that `body` performs. If one is refused, or `body` fails, they're
@@ -268,6 +281,7 @@ pub fn History.mark_saved(edit self) {
   claim @is_clean() and @has_same_steps(old self) and not @timeline.is_run_open
 
   @timeline.mark_saved()
+  @gestures.end_run()
 
   // The marker can't be put among a gesture's commands.
   if not @gestures.commands.is_empty() { @timeline.forget_saved() }

@@ -1,5 +1,7 @@
-import undo_history { Refused }
-import ./notepad { Notepad, after_steps, after_writing, clean_versions, merging, versions }
+import undo_history { Refused, Rules }
+import ./notepad {
+  Notepad, after_steps, after_writing, bytes_in, clean_versions, merging, versions,
+}
 
 // A full history with a saved redo step, and an open gesture that has changed "ab" to "a".
 fn midway_after_an_undo() -> Notepad {
@@ -126,4 +128,67 @@ test "with no gesture open, commit and cancel leave the run open" {
   expect not pad.commit_gesture() and not pad.cancel_gesture()
   pad.perform(:write("b"))
   expect versions(pad) == ["", "ab"]
+}
+
+test "commands merge inside a gesture, but not into or out of it" {
+  var pad = after_writing(["a"], merging())
+  pad.begin_gesture()
+  pad.perform(:write("b"))
+  pad.perform(:write("c"))
+  pad.perform(:erase("c"))
+  pad.perform(:write("d"))
+  expect pad.state() == "abd" and pad.gesture_depth() == 1 and pad.undo_count() == 1
+  expect not pad.can_undo() and not pad.undo() and pad.state() == "abd"
+  pad.commit_gesture()
+  expect pad.undo_count() == 2 and pad.next_undo() is some([:write("bc"), :erase("c"), :write("d")])
+  pad.perform(:write("e"))
+  expect pad.undo_count() == 3
+  expect pad.undo() and pad.undo() and pad.state() == "a"
+  expect pad.redo() and pad.state() == "abd"
+}
+
+test "a call that changes nothing leaves a gesture's run open" {
+  var pad = after_steps([])
+  pad.begin_gesture()
+  pad.perform(:write("a"))
+  expect pad.perform(:erase("z")) fails Refused { reason: :not_at_end("z") }
+  expect pad.group((edit group) => {
+    group.perform(:write("b"))
+    group.perform(:erase("z"))
+  }) fails Refused { .. }
+
+  pad.group((edit _group) => {})
+  expect not pad.undo() and not pad.redo()
+  expect pad.state() == "a" and pad.gesture_depth() == 1
+  pad.perform(:write("c"))
+  pad.commit_gesture()
+  expect pad.undo_count() == 1 and pad.next_undo() is some([:write("ac")])
+}
+
+test "a group and end_run each end a gesture's run" {
+  var pad = after_steps([])
+  pad.begin_gesture()
+  pad.perform(:write("a"))
+  pad.group((edit group) => group.perform(:write("b")))
+  pad.perform(:write("c"))
+  pad.end_run()
+  pad.perform(:write("d"))
+  pad.commit_gesture()
+  expect pad.next_undo() is some([:write("a"), :write("b"), :write("c"), :write("d")])
+}
+
+test "the limit waits for the commit, and keeps no commands apart" {
+  var pad = after_steps(["ab", "cd"], Rules { ..merging(), size_of: bytes_in }, 5)
+  pad.begin_gesture()
+  pad.perform(:write("efg"))
+  pad.perform(:write("hij"))
+  expect pad.undo_count() == 2 and pad.size() == 4
+
+  var cancelled = copy pad
+  cancelled.cancel_gesture()
+  expect versions(cancelled) == ["", "ab", "abcd"] and cancelled.size() == 4
+
+  pad.commit_gesture()
+  expect pad.undo_count() == 1 and pad.size() == 6 and pad.next_undo() is some([:write("efghij")])
+  expect pad.undo() and pad.state() == "abcd"
 }
