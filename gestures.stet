@@ -9,6 +9,9 @@ pub type Gestures<Command: Owned> {
   pub readonly starts: List<Size> = [],
   // Whether the next command may be merged into the newest one.
   pub readonly is_run_open: Bool = false,
+  // How many of the commands came before the last save. The saved point is this far past the
+  // timeline's marker.
+  pub readonly saved_count: Size = 0,
 }
 
 pub fn Gestures.new() -> Gestures<Command> { Gestures {} }
@@ -60,6 +63,12 @@ pub fn Gestures.cancel(edit self) -> List<Command> {
 
   @end_run()
   start = @starts.remove(@starts.size - 1)
+  if @saved_count > start { @saved_count = 0 }
   if @is_open() { return @commands.split_off(start) }
   replace(edit self, Gestures.new()).commands
+}
+
+pub fn Gestures.mark_saved(edit self) {
+  @end_run()
+  @saved_count = @commands.size
 }

@@ -207,8 +207,14 @@ pub fn History.begin_gesture(edit self) {
 // make one step, as a group's do. Returns false, and changes nothing, if no gesture is open.
 pub fn History.commit_gesture(edit self) -> ignorable Bool {
   if not @gestures.is_open() { return false }
+  was_clean = @is_clean()
+  has_save_inside = @gestures.saved_count > 0
   commands = @gestures.commit()
-  if not commands.is_empty() { @timeline.add(@measured(commands), opens_run: false) }
+  if commands.is_empty() { return true }
+  @timeline.add(@measured(commands), opens_run: false)
+
+  // Undo and redo only stop at a step's ends, so a save in its middle can't be reached any more.
+  if was_clean { @timeline.mark_saved() } else if has_save_inside { @timeline.forget_saved() }
   true
 }
 
@@ -216,8 +222,10 @@ pub fn History.commit_gesture(edit self) -> ignorable Bool {
 // no gesture is open.
 pub fn History.cancel_gesture(edit self) -> ignorable Bool {
   if not @gestures.is_open() { return false }
+  saved_count = @gestures.saved_count
   edit state = @current else state_is_away()
   @rules.reverse_all(edit state, @gestures.cancel())
+  if @gestures.commands.size < saved_count { @timeline.forget_saved() }
   true
 }
 
@@ -269,22 +277,19 @@ pub fn History.next_redo(self) -> [Command]? {
 }
 
 // Whether the history is at the position that was last saved. If that position's steps have been
-// discarded or dropped, this is false until the next save.
+// discarded or dropped, or a gesture has made it unreachable, this is false until the next save.
 pub fn History.is_clean(self) -> Bool {
   claim result == (@timeline.saved == @timeline.position)
 
-  @timeline.is_clean() and @gestures.commands.is_empty()
+  @timeline.is_clean() and @gestures.saved_count == @gestures.commands.size
 }
 
-// Records that the current state has been saved.
+// Records that the current state has been saved, even in the middle of a gesture.
 pub fn History.mark_saved(edit self) {
   claim @is_clean() and @has_same_steps(old self) and not @timeline.is_run_open
 
   @timeline.mark_saved()
-  @gestures.end_run()
-
-  // The marker can't be put among a gesture's commands.
-  if not @gestures.commands.is_empty() { @timeline.forget_saved() }
+  @gestures.mark_saved()
 }
 
 // Records that no position matches what's saved, as when a document was recovered after a crash, or
