@@ -21,7 +21,18 @@ type Change = write(Word) | erase(Word)
 data Line { work: Work, is_caught: Bool }
 type Work = change(Change) | inner(List<Line>) | give_up
 
-type Action = change(Change) | group(List<Line>) | undo | redo | save | forget_save | end_run
+type Action =
+  | change(Change)
+  | group(List<Line>)
+  | undo
+  | redo
+  | save
+  | forget_save
+  | end_run
+  | begin
+  | commit
+  | cancel
+
 type GaveUp {}
 
 data Setup { limit: Limit, counts_bytes: Bool, merges_backspace: Bool }
@@ -34,9 +45,13 @@ type Model {
   past: List<Version> = [],
   now: Version = Version { serial: 0, text: "", commands: [] },
   future: List<Version> = [],
+  // Where each open gesture has got to, and by which commands of its own. The innermost is last.
+  drafts: List<Version> = [],
   last_serial: Int = 0,
   saved_serial: Int? = 0,
   is_typing: Bool = false,
+  // In a gesture, the text from before the latest run.
+  run_start: Text = "",
 }
 
 // A text, and the commands that made it.
@@ -67,6 +82,7 @@ fn after_group(from: Outcome, lines: [Line]) -> Outcome? {
   outcome
 }
 
+fn Model.shown(self) -> Version { @drafts.last() else @now }
 fn Model.all(self) -> List<Version> { @past + [@now] + @future }
 fn Model.size(self) -> Int { @all()[1..].sum(version => @size_of(version.commands)) }
 
@@ -75,31 +91,49 @@ fn Model.size_of(self, step: [Edit]) -> Int {
 }
 
 fn Model.add(edit self, outcome: Outcome, is_typing: Bool) {
-  @past.push(@now)
   @last_serial += 1
-  @now = Version { serial: @last_serial, text: outcome.text, commands: outcome.commands }
-  @future.clear()
+  @keep(Version { serial: @last_serial, text: outcome.text, commands: outcome.commands })
   @is_typing = is_typing
+}
+
+// Makes this version part of the innermost gesture, or else a step.
+fn Model.keep(edit self, version: Version) {
+  if @drafts.pop() is some(draft) {
+    @drafts.push(Version { ..version, commands: draft.commands + version.commands })
+    return
+  }
+
+  @past.push(@now)
+  @now = version
+  @future.clear()
   while @size() > @setup.limit and @past.size > 1 { _ = @past.remove(0) }
 }
 
 // If this change joins a run of typing, returns the one command that writes all that the run added.
 fn Model.whole_run(self, change: Change, text: Str) -> Edit? {
   if not @is_typing or (change is :erase(_) and not @setup.merges_backspace) { return none }
+  if not @drafts.is_empty() { return :write(try text.strip_prefix(@run_start)) }
   run: Edit = :write(try text.strip_prefix(@past[@past.size - 1].text))
   if @size_of([run]) <= @setup.limit { run } else { none }
 }
 
-// Returns false if the action failed, or there was nothing to undo or redo.
+// Returns false if the action failed, or there was nothing for it to do.
 fn Model.act(edit self, action: Action) -> Bool {
-  start = Outcome { text: @now.text, commands: [] }
+  if action is :undo | :redo and not @drafts.is_empty() { return false }
+  start = Outcome { text: @shown().text, commands: [] }
   match action {
     :change(change) => {
       outcome = after_change(start, change) else return false
       if @whole_run(change, outcome.text) is some(run) {
-        @now = @past.remove(@past.size - 1)
+        if edit @drafts.last() is some(draft) {
+          draft.commands.pop()
+        } else {
+          @now = @past.remove(@past.size - 1)
+        }
+
         @add(Outcome { text: outcome.text, commands: [run] }, true)
       } else {
+        @run_start = start.text
         @add(outcome, change is :write(_))
       }
     }
@@ -116,12 +150,18 @@ fn Model.act(edit self, action: Action) -> Bool {
       later = @future.remove(0)
       @past.push(replace(edit @now, later))
     }
-    :save => @saved_serial = @now.serial
+    :save => @saved_serial = @shown().serial
     :forget_save => @saved_serial = none
     :end_run => {}
+    :begin => @drafts.push(Version { ..@shown(), commands: [] })
+    :commit => {
+      draft = @drafts.pop() else return false
+      if not draft.commands.is_empty() { @keep(draft) }
+    }
+    :cancel => if @drafts.pop() is none { return false }
   }
 
-  if action is :undo | :redo | :save | :end_run { @is_typing = false }
+  if action is :undo | :redo | :save | :end_run | :begin | :commit | :cancel { @is_typing = false }
   true
 }
 
@@ -157,6 +197,9 @@ fn act(edit pad: Notepad, action: Action) -> Bool {
     :save => pad.mark_saved()
     :forget_save => pad.forget_saved()
     :end_run => pad.end_run()
+    :begin => pad.begin_gesture()
+    :commit => return pad.commit_gesture()
+    :cancel => return pad.cancel_gesture()
   }
 
   true
@@ -168,17 +211,22 @@ fn expect_agreement(actions: [Action], setup: Setup) {
   var pad = Notepad.new("", rules, setup.limit), model = Model { setup }
   for action in actions {
     expect act(edit pad, action) == model.act(action)
-    expect pad.state() == model.now.text
+    expect pad.state() == model.shown().text and pad.gesture_depth() == model.drafts.size
     expect pad.undo_count() == model.past.size and pad.redo_count() == model.future.size
-    expect pad.can_undo() != model.past.is_empty() and pad.can_redo() != model.future.is_empty()
+    expect pad.can_undo() == (model.drafts.is_empty() and not model.past.is_empty())
+    expect pad.can_redo() == (model.drafts.is_empty() and not model.future.is_empty())
     expect pad.next_undo()
       == if model.past.is_empty() { none } else { some(model.now.commands[..]) }
     expect pad.next_redo() == model.future.first()?.commands
     expect pad.size() == model.size()
-    expect pad.is_clean() == (model.saved_serial == model.now.serial)
-    expect versions(pad) == model.all().map(version => version.text)
+    expect pad.is_clean() == (model.saved_serial == model.shown().serial)
+
+    // Undo can't walk the steps during a gesture, so this looks at what cancelling would leave.
+    var settled = copy pad
+    while settled.cancel_gesture() {}
+    expect versions(settled) == model.all().map(version => version.text)
     saved = model.all().filter(version => model.saved_serial == version.serial)
-    expect clean_versions(pad) == saved.map(version => version.text)
+    expect clean_versions(settled) == saved.map(version => version.text)
   }
 }
 
@@ -212,10 +260,25 @@ const shrinking_actions: List<Action> = [
   :save,
 ]
 
-fn expect_agreement_in_short_sessions(choices: [Action], setup: Setup) {
+const gesture_actions: List<Action> = [
+  :change(:write(:b)),
+  :group([erase_b, write_a]),
+  :begin,
+  :commit,
+  :cancel,
+  :save,
+  :forget_save,
+]
+
+fn expect_agreement_in_short_sessions(
+  choices: [Action],
+  setup: Setup,
+  opening: [Action] = [],
+  ending: [Action] = [],
+) {
   for session in 0..choices.size.pow(4) {
     actions = List.filled_by(4, turn => choices[session / choices.size.pow(turn) % choices.size])
-    expect_agreement(actions, setup)
+    expect_agreement(opening + actions + ending, setup)
   }
 }
 
@@ -238,5 +301,27 @@ test "it agrees with the model in a long session" {
     limit: each(4, 20),
     counts_bytes: each(false, true),
     merges_backspace,
+  })
+}
+
+test "it agrees with the model in every short stretch of a gesture" {
+  setup = Setup { limit: 2, counts_bytes: true, merges_backspace: false }
+  write: Action = :change(:write(:b))
+
+  // The save is either where the gesture begins, or among the redo steps.
+  before = each<List<Action>>([write, :save], [write, :end_run, write, :save, :undo])
+  so_far = each<List<Action>>([:begin], [:begin, write, :begin, write])
+  expect_agreement_in_short_sessions(gesture_actions, setup, before + so_far, [:commit, :commit])
+}
+
+test "it agrees with the model in a long session with gestures" {
+  // Gestures end more often than they begin, so that the session keeps coming back to its steps.
+  choices = common_actions + shrinking_actions + gesture_actions + [:begin, :commit, :commit]
+  var rng = random.new(1), actions = List<Action>()
+  for _ in 0..3000 { actions.push(choices[rng.below(choices.size)]) }
+  expect_agreement(actions, Setup {
+    limit: each(1, 4, 20),
+    counts_bytes: each(false, true),
+    merges_backspace: each(false, true),
   })
 }
