@@ -49,3 +49,9 @@ expect_refusal borrow-escapes 'g.group((edit inner) => swap(edit inner, edit o))
 expect_refusal private-field 'g.current = "OTHER"'
 expect_refusal private-field 'g.commands.clear()'
 expect_refusal edit-overlap 'mine.undo()'
+
+# Nor can it begin or end a gesture.
+for call in begin_gesture commit_gesture cancel_gesture; do
+  expect_refusal edit-overlap "mine.$call()"
+  expect_refusal unknown-member "g.$call()"
+done

@@ -47,6 +47,44 @@ test "a step holds no memory for an inner group that failed" {
   expect size == 500 * tile_bytes
 }
 
+fn lay_and_cancel(edit mosaic: Mosaic) {
+  mosaic.begin_gesture()
+  mosaic.group((edit group) => lay_many(edit group))
+  mosaic.cancel_gesture()
+}
+
+test "a step holds no memory for an inner gesture that was cancelled" {
+  size = tasks.isolated(limits: memory_cap, () => {
+    var mosaic = new_mosaic()
+    for _ in 0..500 {
+      mosaic.begin_gesture()
+      lay_and_cancel(edit mosaic)
+      mosaic.perform(Tile {})
+      mosaic.commit_gesture()
+    }
+
+    mosaic.size()
+  })
+
+  expect size == 500 * tile_bytes
+}
+
+test "a history holds no memory for a gesture that has ended with no step" {
+  is_nested = each(false, true)
+  count = tasks.isolated(limits: memory_cap, () => {
+    var mosaics = List.filled_by(500, _ => new_mosaic())
+    for edit mosaic in mosaics {
+      if is_nested { mosaic.begin_gesture() }
+      lay_and_cancel(edit mosaic)
+      mosaic.commit_gesture()
+    }
+
+    mosaics.sum(mosaic => mosaic.state())
+  })
+
+  expect count == 0
+}
+
 // One line of a group's body. An inner group's failure is always caught.
 type Line = one | many | give_up | inner(List<Line>)
 
