@@ -1,4 +1,5 @@
-// A timetable planner. Moving a lesson is a command, and making room for one is a group.
+// A timetable planner. Moving a lesson is a command, making room for one is a group, and a drag is
+// a gesture.
 import undo_history { History, Refused, Rules }
 
 type Slot = monday | tuesday | wednesday | thursday
@@ -43,9 +44,11 @@ fn main() {
   var planner = Planner.new(timetable, Rules { apply, reverse: move_back, check, merge }, limit: 50)
   show("open", planner)
 
+  // In a real program, each of these calls comes from an event of its own.
+  planner.begin_gesture()
   planner.perform(Move { from: :tuesday, to: :wednesday })
   planner.perform(Move { from: :wednesday, to: :thursday })
-  planner.end_run()
+  planner.commit_gesture()
   show("drag Music", planner)
 
   planner.mark_saved()
@@ -75,4 +78,16 @@ fn main() {
 
   planner.undo()
   show("undo the swap", planner)
+
+  // This drag moves both lessons, and then the user presses Escape. The swap can still be redone.
+  planner.begin_gesture()
+  planner.perform(Move { from: :monday, to: :tuesday })
+  planner.perform(Move { from: :thursday, to: :wednesday })
+  show("drag both", planner)
+
+  planner.cancel_gesture()
+  show("cancel the drag", planner)
+
+  planner.redo()
+  show("redo the swap", planner)
 }

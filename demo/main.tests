@@ -1,6 +1,6 @@
 import system { FakeLog, FakeStdout }
 
-test "the planner keeps its redo step through a clash" {
+test "the planner keeps its redo step through a clash and a cancelled drag" {
   var stdout = FakeStdout.new()
   code = with Console = edit stdout, Log = FakeLog.new() { main() }
   expect code == 0
@@ -13,5 +13,8 @@ test "the planner keeps its redo step through a clash" {
     "redo the drag     Art    -      -      Music  saved",
     "swap the lessons  Music  -      -      Art    unsaved",
     "undo the swap     Art    -      -      Music  saved",
+    "drag both         -      Art    Music  -      unsaved",
+    "cancel the drag   Art    -      -      Music  saved",
+    "redo the swap     Music  -      -      Art    unsaved",
   ]
 }
