@@ -13,6 +13,17 @@ pub type Gestures<Command: Owned> {
   // timeline's marker.
   pub readonly saved_count: Size = 0,
 }
+  // Every command is in the outermost gesture, and each gesture is inside those before it.
+  claim if @starts.is_empty() { @commands.is_empty() } else { @starts[0] == 0 }
+  claim every inner in 0..@starts.size {
+    @starts[inner] <= @commands.size
+      and every outer in 0..inner { @starts[outer] <= @starts[inner] }
+  }
+  claim @saved_count <= @commands.size
+  // A run is only open on a command of the innermost gesture's own, and never on a saved one.
+  claim if @is_run_open {
+    @starts.last() is some(start) and max(start, @saved_count) < @commands.size
+  }
 
 pub fn Gestures.new() -> Gestures<Command> { Gestures {} }
 
@@ -51,20 +62,25 @@ pub fn Gestures.add_group(edit self, take commands: List<Command>) {
 pub fn Gestures.commit(edit self) -> List<Command> {
   require @is_open()
 
+  if @starts.size == 1 { return @close_outermost() }
   @end_run()
   @starts.pop()
-  if @is_open() { return [] }
-  replace(edit self, Gestures.new()).commands
+  []
 }
 
 // Closes the innermost gesture. Returns its commands, for the caller to reverse.
 pub fn Gestures.cancel(edit self) -> List<Command> {
   require @is_open()
 
+  if @starts.size == 1 { return @close_outermost() }
   @end_run()
   start = @starts.remove(@starts.size - 1)
   if @saved_count > start { @saved_count = 0 }
-  if @is_open() { return @commands.split_off(start) }
+  @commands.split_off(start)
+}
+
+// This starts afresh, so that no room is held for a long gesture once it's over.
+fn Gestures.close_outermost(edit self) -> List<Command> {
   replace(edit self, Gestures.new()).commands
 }
 
@@ -72,3 +88,9 @@ pub fn Gestures.mark_saved(edit self) {
   @end_run()
   @saved_count = @commands.size
 }
+
+// The commands that the last save included.
+pub spec fn Gestures.saved_commands(self) -> [Command] { @commands[..@saved_count] }
+
+// How many of the commands are from before the innermost gesture.
+pub spec fn Gestures.innermost_start(self) -> Int { @starts.last() else 0 }

@@ -4,10 +4,10 @@
 // These claims can't be on History itself. They say what `apply` and `reverse` would give, which
 // takes a copy of the state, and a History's state needn't be copyable. So each method of Session
 // makes one call of the real History, with numbers for the state and the commands.
-import ./proofs/any_body { Body, GaveUp, kept_by, run }
+import ./proofs/any_body { Body, GaveUp, kept_by, kept_retraces, run }
 import ./proofs/any_rules {
   AnyRules, Command, Reason, Sizes, State, Table, accepts, after, any_rules, applied, is_faithful,
-  leads, links,
+  leads, links, retraces, retraces_on, retraces_to,
 }
 import ./undo_history { History, Limit, Refused }
 
@@ -27,15 +27,20 @@ pub type Session {
   on_disk: State,
 }
   claim is_faithful(@history.rules)
-  // The state is always just what the user had at this position.
+  // The state is always just what the user had at this position, and then the open gestures'
+  // commands, each of which can be reversed.
   claim @versions.size == @history.timeline.steps.size + 1
-  claim @history.state() == @versions[@history.timeline.position]
+  claim @history.state()
+    == after(@history.rules, @versions[@history.timeline.position], @history.gestures.commands)
+  claim retraces(@history.rules, @versions[@history.timeline.position], @history.gestures.commands)
   // Each step goes from one version to the next, and back.
   claim every at, step in @history.timeline.steps.items() {
     leads(@history.rules, @versions[at], step.commands, @versions[at + 1])
   }
   // The marker is only ever on the version that was saved.
-  claim if @history.timeline.saved is some(at) { @versions[at] == @on_disk }
+  claim if @history.timeline.saved is some(at) {
+    after(@history.rules, @versions[at], @history.gestures.saved_commands()) == @on_disk
+  }
   // The limit is on the sizes that `size_of` gives.
   claim every step in @history.timeline.steps.items() {
     step.size == @history.rules.size_of(step.commands)
@@ -52,7 +57,11 @@ pub fn Session.new(state: State, rules: AnyRules, limit: Limit) -> Session {
   }
 }
 
+// This and `group` are for when no gesture is open. `perform_in_gesture` and `group_in_gesture`
+// make the same calls when one is.
 pub fn Session.perform(edit self, command: Command) fails Refused<Reason> {
+  proved require not @history.gestures.is_open()
+
   spec rules = (old @history).rules
   spec next = applied(rules, (old @history).state(), command)
 
@@ -92,6 +101,8 @@ pub fn Session.perform(edit self, command: Command) fails Refused<Reason> {
 }
 
 pub fn Session.group(edit self, body: Body) fails Refused<Reason> | GaveUp {
+  proved require not @history.gestures.is_open()
+
   spec was = old @history
   spec kept = kept_by(body, was.rules, was.state())
 
@@ -140,27 +151,136 @@ spec fn Session.is_at_end_of(self, wanted: [State]) -> Bool {
 // After a new step that follows the first `count` of the old versions, whether the limit dropped
 // none of those that there was room for, and the saved one is still marked if it's left.
 spec fn Session.keeps_all_it_can(self, was: AnyHistory, count: Int) -> Bool {
+  @drops_no_more_than_needed(was, count) and @keeps_marker(was, count)
+}
+
+spec fn Session.drops_no_more_than_needed(self, was: AnyHistory, count: Int) -> Bool {
+  now = @history.timeline
+  lost = was.timeline.steps.get(count - now.steps.size - 1) else return true
+  now.size + lost.size > now.limit
+}
+
+spec fn Session.keeps_marker(self, was: AnyHistory, count: Int) -> Bool {
   now = @history.timeline
   dropped = count - now.steps.size
-  was_needed = if was.timeline.steps.get(dropped - 1) is some(lost) {
-    now.size + lost.size > now.limit
-  } else {
-    true
-  }
-
-  marker_is_right = if was.timeline.saved is some(at) and dropped <= at < count {
+  if was.timeline.saved is some(at) and dropped <= at < count {
     now.saved == at - dropped
   } else {
     now.saved is none
   }
-
-  was_needed and marker_is_right
 }
 
 spec fn newest(versions: [State], count: Int) -> [State] {
   require 0 <= count <= versions.size
 
   versions[versions.size - count..]
+}
+
+pub fn Session.perform_in_gesture(edit self, command: Command) fails Refused<Reason> {
+  proved require @history.gestures.is_open()
+
+  spec was = old @history
+  spec had = was.gestures.commands
+
+  claim never panics
+  claim succeeds == accepts(was.rules, was.state(), command)
+  claim if fails {
+    identical(self, old self)
+  } else {
+    @history.state() == applied(was.rules, was.state(), command) and @has_moved(old self, 0)
+  }
+
+  // A run goes on if `merge` gives a command, whatever its size.
+  claim if succeeds {
+    if was.gestures.is_run_open and was.rules.merge(had[had.size - 1], command) is some(both) {
+      @history.gestures.commands == had[..had.size - 1] + [both]
+    } else {
+      @history.gestures.commands == had + [command]
+    }
+  }
+
+  @history.perform(command)
+
+  spec base = @versions[was.timeline.position]
+  spec now = @history.gestures.commands
+  spec earlier = now[..now.size - 1]
+  prove earlier == had or (had.size > 0 and earlier == had[..had.size - 1])
+  prove retraces(was.rules, base, earlier)
+  prove links(was.rules, after(was.rules, base, earlier), now[now.size - 1], @history.state())
+  prove @history.gestures.saved_commands() == was.gestures.saved_commands()
+}
+
+pub fn Session.group_in_gesture(edit self, body: Body) fails Refused<Reason> | GaveUp {
+  proved require @history.gestures.is_open()
+
+  spec was = old @history
+  spec kept = kept_by(body, was.rules, was.state())
+
+  claim never panics except ["deep recursion"]
+  claim succeeds == (kept is not none)
+
+  // A group either adds all that it did to the gesture, or else leaves no trace.
+  claim if kept is some(commands) and commands.size > 0 {
+    @history.gestures.commands == was.gestures.commands + commands
+      and @history.state() == after(was.rules, was.state(), commands)
+      and not @history.is_clean()
+      and @has_moved(old self, 0)
+  } else {
+    identical(self, old self)
+  }
+
+  proof kept_retraces(body, was.rules, was.state())
+  proof retraces_on(was.rules, @versions[was.undo_count()], was.gestures.commands, kept else [])
+  @history.group((edit group) => run(edit group, body))
+}
+
+pub fn Session.begin_gesture(edit self) {
+  claim never panics
+  claim @history.state() == (old @history).state() and @has_moved(old self, 0)
+
+  @history.begin_gesture()
+}
+
+pub fn Session.commit_gesture(edit self) -> ignorable Bool {
+  spec was = old @history
+  spec makes_step = was.gesture_depth() == 1 and not was.gestures.commands.is_empty()
+
+  claim never panics
+  claim @history.state() == was.state()
+  claim if makes_step {
+    @is_at_end_of((old @versions)[..=was.undo_count()] + [was.state()])
+      and @drops_no_more_than_needed(was, was.undo_count() + 1)
+  } else {
+    @has_moved(old self, 0)
+  }
+
+  // A save from before the gesture's first command fares as it would after a group.
+  claim if makes_step and was.gestures.saved_count == 0 { @keeps_marker(was, was.undo_count() + 1) }
+
+  // One that the step has run on past is lost.
+  claim if makes_step and was.gestures.saved_count > 0 and not was.is_clean() {
+    @history.timeline.saved is none
+  }
+
+  spec wanted = @versions[..=was.undo_count()] + [was.state()]
+  proof retraces_to(was.rules, @versions[was.undo_count()], was.gestures.commands, 0)
+  was_open = @history.commit_gesture()
+  @versions = proof_only(
+    if makes_step { newest(wanted, @history.timeline.steps.size + 1) } else { @versions }
+  )
+
+  was_open
+}
+
+pub fn Session.cancel_gesture(edit self) -> ignorable Bool {
+  spec was = old @history
+  spec start = was.gestures.innermost_start()
+
+  claim never panics
+  claim @has_moved(old self, 0)
+
+  proof retraces_to(was.rules, @versions[was.undo_count()], was.gestures.commands, start)
+  @history.cancel_gesture()
 }
 
 pub fn Session.undo(edit self) -> ignorable Bool {
@@ -213,7 +333,7 @@ spec fn Session.has_moved(self, was: Session, distance: Int) -> Bool {
 }
 
 // The rest are a user's promises, in terms of the state alone. Each holds at any point in a
-// session.
+// session, though those that undo a new step need no gesture to be open.
 
 // Redo brings back just what was undone.
 pub fn undo_then_redo(edit session: Session) -> Bool {
@@ -232,6 +352,7 @@ pub fn redo_then_undo(edit session: Session) -> Bool {
 
 // One undo takes back a whole group, however small the limit is.
 pub fn group_then_undo(edit session: Session, body: Body) -> Bool {
+  proved require session.history.gesture_depth() == 0
   claim result
 
   had = session.history.state()
@@ -242,6 +363,7 @@ pub fn group_then_undo(edit session: Session, body: Body) -> Bool {
 
 // Typing after a save never joins the typing before it, so undo stops at what was saved.
 pub fn save_perform_then_undo(edit session: Session, command: Command) -> Bool {
+  proved require session.history.gesture_depth() == 0
   claim result
 
   saved = session.history.state()

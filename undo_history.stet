@@ -72,6 +72,15 @@ pub type History<State: Owned, Command: Owned, Reason: Owned + Copy = Text> {
   claim @current is not none
   claim @timeline.fits()
   claim if @timeline.is_run_open { @timeline.steps[@timeline.position - 1].commands.size == 1 }
+  claim not (@timeline.is_run_open and @gestures.is_open())
+  claim if @gestures.saved_count > 0 and @timeline.saved is some(at) { at == @timeline.position }
+  // No step is added, discarded or dropped for as long as a gesture is open.
+  claim every pub method {
+    if @gestures.is_open() { @has_same_steps(old self) }
+  }
+  claim every pub method except [begin_gesture, commit_gesture, cancel_gesture] {
+    @gestures.starts == (old @gestures).starts
+  }
   claim every pub method {
     @timeline.limit == (old @timeline).limit and identical(@rules, old @rules)
   }
@@ -79,10 +88,9 @@ pub type History<State: Owned, Command: Owned, Reason: Owned + Copy = Text> {
   claim every pub method except [mark_saved] {
     if (old @timeline).saved is none { @timeline.saved is none }
   }
-  // The timeline is only clean on its saved path, and nothing but a save changes that path.
-  claim every pub method except [mark_saved] {
-    identical(@timeline.saved_path, (old @timeline).saved_path)
-  }
+  // The timeline is only clean on its saved path, and nothing but a save changes that path, or
+  // the gesture's commands that follow it. A commit may turn those into a step, as it claims.
+  claim every pub method except [mark_saved, commit_gesture] { @has_same_save(old self) }
 
 // Starts a history that has nothing to undo, and is clean. Whenever its steps' sizes add up to more
 // than the limit, it drops the oldest. A step that's over the limit by itself is kept, alone.
@@ -92,6 +100,7 @@ pub fn History.new(
   limit: Limit = no_limit,
 ) -> History<State, Command, Reason> {
   claim result.is_clean() and not result.can_undo() and not result.can_redo()
+  claim not result.gestures.is_open()
   claim result.timeline.limit == limit and identical(result.rules, old rules)
 
   History { rules, current: some(state), timeline: Timeline.new(limit), gestures: Gestures.new() }
@@ -111,11 +120,21 @@ fn state_is_away() -> never { panic("a History has its state between calls") }
 // open, it becomes part of that instead, and the steps are left alone.
 pub fn History.perform(edit self, take command: Command) fails Refused<Reason> {
   claim fails == ((old @rules).check((old self).state(), old command) is not none)
-  claim if fails { identical(self, old self) } else { @is_at_new_step() and @timeline.is_run_open }
+  claim if fails {
+    identical(self, old self)
+  } else if @gestures.is_open() {
+    @has_added_to_gesture(old self) and @gestures.is_run_open
+  } else {
+    @is_at_new_step() and @timeline.is_run_open
+  }
 
-  // The first command after a save is never merged into the saved step.
+  // The first command after a save is never merged into what was saved.
   claim if succeeds and (old self).is_clean() {
-    @next_undo() is some([only]) and identical(only, old command)
+    if @gestures.is_open() {
+      identical(@gestures.commands, (old @gestures).commands + [old command])
+    } else {
+      @next_undo() is some([only]) and identical(only, old command)
+    }
   }
 
   if @rules.check(@state(), command) is some(reason) { fail Refused { reason } }
@@ -162,7 +181,7 @@ fn History.measured(self, take commands: List<Command>) -> Step<Command> {
 // Keeps the next command from being merged with the last, as after a pause in typing or at the end
 // of a stroke. An undo, a redo, a save, a group's step and each end of a gesture all end a run too.
 pub fn History.end_run(edit self) {
-  claim @has_only_moved(old self, 0)
+  claim @has_only_moved(old self, 0) and @has_same_gestures(old self)
 
   @timeline.end_run()
   @gestures.end_run()
@@ -176,8 +195,10 @@ pub fn History.group<State: Owned, Command: Owned, Reason: Owned + Copy, E>(
   body: fn(edit Group<State, Command, Reason>) fails Refused<Reason> | E,
 ) fails Refused<Reason> | E {
   // Which of these it is, and what happens to the state, is claimed in proved.stet.
-  claim identical(@timeline, old @timeline)
-    or (succeeds and @is_at_new_step() and not @timeline.is_run_open)
+  claim (identical(@timeline, old @timeline) and identical(@gestures, old @gestures))
+    or (succeeds
+      and not @is_run_open()
+      and if @gestures.is_open() { @has_added_to_gesture(old self) } else { @is_at_new_step() })
 
   // The timeline isn't touched until the group has succeeded, so only the state needs restoring.
   var draft = Group { rules: @rules, current: @current.take() else state_is_away() }
@@ -199,6 +220,9 @@ pub fn History.group<State: Owned, Command: Owned, Reason: Owned + Copy, E>(
 // Opens a gesture, such as a drag, inside any that are open already. Commands and groups change the
 // state as ever, but the steps are left alone until the outermost gesture is committed.
 pub fn History.begin_gesture(edit self) {
+  claim @gestures.starts == (old @gestures).starts + [(old @gestures).commands.size]
+  claim @has_only_moved(old self, 0) and @has_same_gestures(old self)
+
   @timeline.end_run()
   @gestures.begin()
 }
@@ -206,6 +230,28 @@ pub fn History.begin_gesture(edit self) {
 // Closes the innermost gesture, and keeps its commands. They join the gesture around it, or else
 // make one step, as a group's do. Returns false, and changes nothing, if no gesture is open.
 pub fn History.commit_gesture(edit self) -> ignorable Bool {
+  spec was = old self
+  spec makes_step = was.gesture_depth() == 1 and not was.gestures.commands.is_empty()
+
+  claim result == was.gestures.is_open() and @is_clean() == was.is_clean()
+  claim if result { @has_closed_one(was) } else { identical(self, was) }
+  claim if makes_step {
+    0 < @timeline.position == @timeline.steps.size
+      and identical(@timeline.steps[@timeline.position - 1].commands, was.gestures.commands)
+  } else {
+    @has_same_steps(was) and @timeline.saved == was.timeline.saved and @has_same_gestures(was)
+  }
+
+  // A save at the new step's end now includes that step, and one in its middle is lost.
+  claim if makes_step and was.is_clean() {
+    identical(
+      @timeline.saved_path,
+      was.timeline.saved_path + [@timeline.steps[@timeline.position - 1]],
+    )
+  } else {
+    @has_same_save(was)
+  }
+
   if not @gestures.is_open() { return false }
   was_clean = @is_clean()
   has_save_inside = @gestures.saved_count > 0
@@ -221,6 +267,20 @@ pub fn History.commit_gesture(edit self) -> ignorable Bool {
 // Closes the innermost gesture, and reverses its commands. Returns false, and changes nothing, if
 // no gesture is open.
 pub fn History.cancel_gesture(edit self) -> ignorable Bool {
+  spec was = old self
+  spec start = was.gestures.innermost_start()
+
+  claim result == was.gestures.is_open() and @has_same_steps(was)
+  claim if result { @has_closed_one(was) } else { identical(self, was) }
+  claim identical(@gestures.commands, was.gestures.commands[..start])
+
+  // The save is lost exactly when a command from before it is cancelled.
+  claim if start < was.gestures.saved_count {
+    @timeline.saved is none
+  } else {
+    @timeline.saved == was.timeline.saved and @gestures.saved_count == was.gestures.saved_count
+  }
+
   if not @gestures.is_open() { return false }
   saved_count = @gestures.saved_count
   edit state = @current else state_is_away()
@@ -235,7 +295,7 @@ pub fn History.gesture_depth(self) -> Size { @gestures.starts.size }
 // Takes back the latest step. Returns false, and changes nothing, if there's none or a gesture is
 // open.
 pub fn History.undo(edit self) -> ignorable Bool {
-  claim result == ((old @timeline).position > 0)
+  claim result == ((old @timeline).position > 0 and not (old @gestures).is_open())
   claim if result { @has_only_moved(old self, -1) } else { identical(self, old self) }
 
   if not @can_undo() { return false }
@@ -248,7 +308,8 @@ pub fn History.undo(edit self) -> ignorable Bool {
 // Applies the step that was last undone. Returns false, and changes nothing, if there's none or a
 // gesture is open.
 pub fn History.redo(edit self) -> ignorable Bool {
-  claim result == ((old @timeline).position < (old @timeline).steps.size)
+  claim result
+    == ((old @timeline).position < (old @timeline).steps.size and not (old @gestures).is_open())
   claim if result { @has_only_moved(old self, 1) } else { identical(self, old self) }
 
   if not @can_redo() { return false }
@@ -279,14 +340,16 @@ pub fn History.next_redo(self) -> [Command]? {
 // Whether the history is at the position that was last saved. If that position's steps have been
 // discarded or dropped, or a gesture has made it unreachable, this is false until the next save.
 pub fn History.is_clean(self) -> Bool {
-  claim result == (@timeline.saved == @timeline.position)
+  claim result
+    == (@timeline.saved == @timeline.position and @gestures.saved_count == @gestures.commands.size)
 
   @timeline.is_clean() and @gestures.saved_count == @gestures.commands.size
 }
 
 // Records that the current state has been saved, even in the middle of a gesture.
 pub fn History.mark_saved(edit self) {
-  claim @is_clean() and @has_same_steps(old self) and not @timeline.is_run_open
+  claim @is_clean() and @has_same_steps(old self) and not @is_run_open()
+  claim identical(@gestures.commands, (old @gestures).commands)
 
   @timeline.mark_saved()
   @gestures.mark_saved()
@@ -296,13 +359,44 @@ pub fn History.mark_saved(edit self) {
 // its file has been deleted. The history is dirty until the next save.
 pub fn History.forget_saved(edit self) {
   claim @timeline.saved is none and @has_same_steps(old self)
-  claim @timeline.is_run_open == (old @timeline).is_run_open
+  claim @timeline.is_run_open == (old @timeline).is_run_open and identical(@gestures, old @gestures)
 
   @timeline.forget_saved()
 }
 
 spec fn History.is_at_new_step(self) -> Bool {
   0 < @timeline.position == @timeline.steps.size and not @is_clean()
+}
+
+spec fn History.is_run_open(self) -> Bool { @timeline.is_run_open or @gestures.is_run_open }
+
+// Whether the innermost gesture has unsaved commands, and all that came before it is as it was.
+spec fn History.has_added_to_gesture(self, was: History<State, Command, Reason>) -> Bool {
+  start = was.gestures.innermost_start()
+  identical(@timeline, was.timeline)
+    and @gestures.saved_count == was.gestures.saved_count
+    and max(start, @gestures.saved_count) < @gestures.commands.size
+    and identical(@gestures.commands[..start], was.gestures.commands[..start])
+}
+
+// Whether just the innermost gesture has been closed, and any run has ended.
+spec fn History.has_closed_one(self, was: History<State, Command, Reason>) -> Bool {
+  was.gestures.is_open()
+    and @gestures.starts == was.gestures.starts[..was.gestures.starts.size - 1]
+    and not @is_run_open()
+}
+
+// Whether the gestures hold the same commands, with any save at the same point among them.
+spec fn History.has_same_gestures(self, was: History<State, Command, Reason>) -> Bool {
+  identical(@gestures.commands, was.gestures.commands)
+    and @gestures.saved_count == was.gestures.saved_count
+}
+
+// Whether the marker, unless it's lost, stands for the same steps and the same commands after them.
+spec fn History.has_same_save(self, was: History<State, Command, Reason>) -> Bool {
+  identical(@timeline.saved_path, was.timeline.saved_path)
+    and (@timeline.saved is none
+      or identical(@gestures.saved_commands(), was.gestures.saved_commands()))
 }
 
 spec fn History.has_same_steps(self, was: History<State, Command, Reason>) -> Bool {
@@ -315,7 +409,7 @@ spec fn History.has_only_moved(self, was: History<State, Command, Reason>, dista
   @timeline.position == was.timeline.position + distance
     and identical(@timeline.steps, was.timeline.steps)
     and @timeline.saved == was.timeline.saved
-    and not @timeline.is_run_open
+    and not @is_run_open()
 }
 
 // A step that's still being made. A group's body gets this in place of the History, so it has no

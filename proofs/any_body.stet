@@ -4,7 +4,8 @@
 // do to its Group is call `perform` and `group`, so each run of one is some Body.
 import ../undo_history { Group, Refused }
 import ./any_rules {
-  AnyRules, Command, Reason, State, accepts, after, applied, is_faithful, leads, leads_on,
+  AnyRules, Command, Reason, State, accepts, after, applied, is_faithful, leads, leads_on, retraces,
+  retraces_on,
 }
 
 pub type AnyGroup = Group<State, Command, Reason>
@@ -32,6 +33,33 @@ pub spec fn kept_by(body: Body, rules: AnyRules, state: State) -> List<Command>?
     :inner(inner, on_failure, rest) => match kept_by(inner, rules, state) {
       some(commands) => commands + try kept_by(rest, rules, after(rules, state, commands))
       none => if on_failure is :carry_on { kept_by(rest, rules, state) } else { none }
+    }
+  }
+}
+
+// Each command that a group keeps was accepted, so it can be reversed.
+pub proof fn kept_retraces(body: Body, rules: AnyRules, state: State) {
+  require is_faithful(rules)
+
+  claim if kept_by(body, rules, state) is some(commands) { retraces(rules, state, commands) }
+
+  match body {
+    :finish | :give_up => {}
+    :perform(command, _, rest) => {
+      next = applied(rules, state, command)
+      kept_retraces(rest, rules, next)
+      if accepts(rules, state, command) and kept_by(rest, rules, next) is some(later) {
+        retraces_on(rules, state, [command], later)
+      }
+    }
+    :inner(inner, _, rest) => {
+      kept_retraces(inner, rules, state)
+      kept_retraces(rest, rules, state)
+      if kept_by(inner, rules, state) is some(commands) {
+        next = after(rules, state, commands)
+        kept_retraces(rest, rules, next)
+        if kept_by(rest, rules, next) is some(later) { retraces_on(rules, state, commands, later) }
+      }
     }
   }
 }

@@ -137,6 +137,39 @@ proof fn before_both(rules: AnyRules, state: State, first: [Command], second: [C
   claim before(rules, state, first + second) == before(rules, before(rules, state, second), first)
 }
 
+// Whether each of these commands, applied in turn, can be reversed. That says more than `leads`,
+// which only covers reversing them all.
+pub spec fn retraces(rules: AnyRules, from: State, commands: [Command]) -> Bool {
+  last = commands.last() else return true
+  earlier = commands[..commands.size - 1]
+  retraces(rules, from, earlier)
+    and links(rules, after(rules, from, earlier), last, after(rules, from, commands))
+}
+
+pub proof fn retraces_on(rules: AnyRules, from: State, first: [Command], second: [Command]) {
+  require retraces(rules, from, first), retraces(rules, after(rules, from, first), second)
+
+  claim retraces(rules, from, first + second)
+  claim after(rules, from, first + second) == after(rules, after(rules, from, first), second)
+
+  if second.size > 0 { retraces_on(rules, from, first, second[..second.size - 1]) }
+}
+
+// Reversing all but the first few comes back to where those had led.
+pub proof fn retraces_to(rules: AnyRules, from: State, commands: [Command], count: Int) {
+  require retraces(rules, from, commands), 0 <= count <= commands.size
+
+  claim retraces(rules, from, commands[..count])
+  claim before(rules, after(rules, from, commands), commands[count..])
+    == after(rules, from, commands[..count])
+
+  if count < commands.size {
+    last = commands.size - 1
+    retraces_to(rules, from, commands[..last], count)
+    before_both(rules, after(rules, from, commands), commands[count..last], commands[last..])
+  }
+}
+
 // The package's two loops over commands work out `after` and `before`. That can't be claimed where
 // they're written, since a claim there couldn't copy the state.
 pub proof fn apply_all_gives_after(rules: AnyRules, state: State, commands: [Command]) {
