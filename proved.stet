@@ -374,3 +374,111 @@ pub fn save_perform_then_undo(edit session: Session, command: Command) -> Bool {
     and session.is_clean()
     and session.history.state() == saved
 }
+
+// Anything that a program can do while a gesture is open.
+pub type Call =
+  | perform(Command)
+  | group(Body)
+  | undo
+  | redo
+  | end_run
+  | save
+  | forget_saved
+  | begin
+  | commit
+  | cancel
+
+// Begins a gesture and makes these calls, apart from any that would end it. Returns whether a save
+// was made or forgotten.
+fn Session.work_in_gesture(edit self, calls: [Call]) -> Bool {
+  spec was = old self
+
+  claim @is_in_gesture_from(was) and (result or @has_marker_of(was))
+
+  depth = @history.gesture_depth()
+  var has_touched_save = false
+  @begin_gesture()
+  for call in calls {
+    invariant @is_in_gesture_from(was) and (has_touched_save or @has_marker_of(was))
+
+    is_in_inner = @history.gesture_depth() - 1 > depth
+    match call {
+      :perform(command) => @perform_in_gesture(command) catch _ {}
+      :group(body) => @group_in_gesture(body) catch _ {}
+      :undo => @undo()
+      :redo => @redo()
+      :end_run => @end_run()
+      :save => @save()
+      :forget_saved => @forget_saved()
+      :begin => @begin_gesture()
+      :commit => if is_in_inner { @commit_gesture() }
+      :cancel => if is_in_inner { @cancel_gesture() }
+    }
+
+    if call is :save | :forget_saved { has_touched_save = true }
+  }
+
+  has_touched_save
+}
+
+// Whether a gesture that began at that point is still open, and all from before it is as it was.
+spec fn Session.is_in_gesture_from(self, was: Session) -> Bool {
+  now = @history.gestures
+  then = was.history.gestures
+  then.starts.size < now.starts.size
+    and then.starts.is_prefix_of(now.starts)
+    and now.starts[then.starts.size] == then.commands.size
+    and then.commands.is_prefix_of(now.commands)
+    and identical(@history.rules, was.history.rules)
+    and @has_steps_of(was)
+}
+
+spec fn Session.has_steps_of(self, was: Session) -> Bool {
+  identical(@history.timeline.steps, was.history.timeline.steps) and @has_moved(was, 0)
+}
+
+spec fn Session.has_marker_of(self, was: Session) -> Bool {
+  @history.timeline.saved == was.history.timeline.saved
+    and @history.gestures.saved_count == was.history.gestures.saved_count
+}
+
+// A gesture that's cancelled costs nothing, whatever was done in it and however deep it is.
+pub fn gesture_then_cancel(edit session: Session, calls: [Call]) -> ProofOnly<Bool> {
+  claim result
+
+  spec was = old session
+  depth = session.history.gesture_depth()
+  has_touched_save = session.work_in_gesture(calls)
+
+  // Calls that leave an inner gesture open haven't come to this one's end yet.
+  if session.history.gesture_depth() - 1 > depth { return proof_only(true) }
+  session.cancel_gesture()
+  proof_only(
+    session.history.state() == was.history.state()
+      and session.history.gestures.starts == was.history.gestures.starts
+      and session.history.gestures.commands == was.history.gestures.commands
+      and session.has_steps_of(was)
+      and (has_touched_save or session.has_marker_of(was))
+  )
+}
+
+// One undo takes back a whole gesture and nothing else, however small the limit is, and one redo
+// brings it back. If it was committed at a save, that's clean again.
+pub fn gesture_then_undo(edit session: Session, calls: [Call]) -> Bool {
+  proved require session.history.gesture_depth() == 0
+  claim result
+
+  had = session.history.state()
+  _ = session.work_in_gesture(calls)
+  if session.history.gesture_depth() > 1 { return true }
+  made = session.history.state()
+  was_clean = session.is_clean()
+  is_empty = session.history.gestures.commands.is_empty()
+  session.commit_gesture()
+  if is_empty { return session.history.state() == had }
+  session.undo()
+    and session.history.state() == had
+    and session.redo()
+    and session.history.state() == made
+    and session.is_clean() == was_clean
+}
