@@ -201,6 +201,7 @@ pub fn Session.perform_in_gesture(edit self, command: Command) fails Refused<Rea
 
   @history.perform(command)
 
+  // Merged or not, the newest command links what the earlier ones made to the new state.
   spec base = @versions[was.timeline.position]
   spec now = @history.gestures.commands
   spec earlier = now[..now.size - 1]
