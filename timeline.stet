@@ -73,6 +73,17 @@ pub fn Timeline.extend_run(edit self, take step: Step<Command>) {
 
 pub fn Timeline.end_run(edit self) { @is_run_open = false }
 
+// Changes the limit, and drops steps until the rest fit or just one is left. The oldest undo steps
+// go first. Redo can't skip a step, so after those it's the farthest redo steps.
+pub fn Timeline.set_limit(edit self, limit: Size) {
+  @limit = limit
+  while @size > @limit and @steps.size > 1 {
+    decreases @steps.size
+
+    if @position > 0 { @drop_oldest() } else { @drop_farthest_redo() }
+  }
+}
+
 fn Timeline.discard_redo_steps(edit self) {
   claim @size <= old @size
 
@@ -82,7 +93,7 @@ fn Timeline.discard_redo_steps(edit self) {
 
 // Positions count from the oldest step, so they all move down by one.
 fn Timeline.drop_oldest(edit self) {
-  require @position > 1
+  require @position > 0, @steps.size > 1
   claim @position == old @position - 1
 
   @position -= 1
@@ -90,6 +101,14 @@ fn Timeline.drop_oldest(edit self) {
   @size -= oldest.size
   @saved = if @saved is some(at) and at > 0 { at - 1 } else { none }
   @dropped = proof_only(@dropped + [oldest])
+}
+
+fn Timeline.drop_farthest_redo(edit self) {
+  require @position < @steps.size
+
+  farthest = @steps.pop_back() else panic("there's a step after the position")
+  @size -= farthest.size
+  if @saved is some(at) and at > @steps.size { @saved = none }
 }
 
 pub fn Timeline.go_back(edit self) {

@@ -48,7 +48,7 @@ internal fn Rules.reverse_all(self, edit state: State, commands: [Command]) {
   for command in reverse commands { @reverse(edit state, command) }
 }
 
-// How large a history's steps may be in all. It can't be 0, since the newest step is always kept.
+// How large a history's steps may be in all. It can't be 0, since one step is always kept.
 pub type Limit = Size where it >= 1
 
 // The largest Size, which is more than any memory holds.
@@ -70,7 +70,7 @@ pub type History<State: Owned, Command: Owned, Reason: Owned + Copy = Text> {
   internal readonly gestures: Gestures<Command>,
 }
   claim @current is not none
-  claim @timeline.fits()
+  claim @timeline.limit >= 1 and @timeline.fits()
   claim if @timeline.is_run_open { @timeline.steps[@timeline.position - 1].commands.size == 1 }
   claim not (@timeline.is_run_open and @gestures.is_open())
   claim if @gestures.saved_count > 0 and @timeline.saved is some(at) { at == @timeline.position }
@@ -81,9 +81,8 @@ pub type History<State: Owned, Command: Owned, Reason: Owned + Copy = Text> {
   claim every pub method except [begin_gesture, commit_gesture, cancel_gesture] {
     @gestures.starts == (old @gestures).starts
   }
-  claim every pub method {
-    @timeline.limit == (old @timeline).limit and identical(@rules, old @rules)
-  }
+  claim every pub method { identical(@rules, old @rules) }
+  claim every pub method except [set_limit] { @timeline.limit == (old @timeline).limit }
   // Once the saved position can't be reached, only a save makes the history clean again.
   claim every pub method except [mark_saved] {
     if (old @timeline).saved is none { @timeline.saved is none }
@@ -326,6 +325,18 @@ pub fn History.can_redo(self) -> Bool { @redo_count() > 0 and not @gestures.is_o
 
 // The sum of the sizes of all the undo and redo steps.
 pub fn History.size(self) -> Int { @timeline.size }
+
+// The limit that the history was made with or last given, which may be `no_limit`.
+pub fn History.limit(self) -> Limit { @timeline.limit }
+
+// Changes the limit. If the steps no longer fit, it drops the oldest undo steps and then the
+// farthest redo steps, until the rest do or just one is left. It doesn't end a run. Returns false,
+// and changes nothing, if a gesture is open.
+pub fn History.set_limit(edit self, limit: Limit) -> ignorable Bool {
+  if @gestures.is_open() { return false }
+  @timeline.set_limit(limit)
+  true
+}
 
 // The commands that `undo` would take back, oldest first, as for a menu's "Undo Typing".
 pub fn History.next_undo(self) -> [Command]? {

@@ -55,3 +55,7 @@ for call in begin_gesture commit_gesture cancel_gesture; do
   expect_refusal edit-overlap "mine.$call()"
   expect_refusal unknown-member "g.$call()"
 done
+
+# Nor can it change the limit, which would drop steps even if the group then failed.
+expect_refusal edit-overlap 'mine.set_limit(1)'
+expect_refusal unknown-member 'g.set_limit(1)'

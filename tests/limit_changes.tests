@@ -1,0 +1,127 @@
+import undo_history { Rules, no_limit }
+import ./notepad {
+  Edit, Notepad, Problem, after_steps, after_writing, bytes_in, clean_versions, merging, versions,
+}
+
+fn in_letters() -> Rules<Text, Edit, Problem> { Rules { ..merging(), size_of: bytes_in } }
+
+fn undo_times(edit pad: Notepad, count: Int) {
+  for _ in 0..count { expect pad.undo() }
+}
+
+test "lowering the limit forgets the oldest steps at once" {
+  var pad = after_steps(["a", "b", "c", "d", "e"])
+  expect pad.limit() == no_limit
+  expect pad.set_limit(2)
+  expect pad.limit() == 2 and pad.state() == "abcde" and pad.undo_count() == 2 and pad.size() == 2
+  undo_times(edit pad, 2)
+  expect not pad.undo() and pad.state() == "abc"
+  expect pad.redo() and pad.redo() and pad.state() == "abcde"
+}
+
+test "raising the limit makes room, and brings nothing back" {
+  (limit, count, oldest) = each((4, 4, "ab"), (no_limit, 5, "a"))
+  var pad = after_steps(["a", "b", "c"], limit: 2)
+  expect pad.set_limit(limit) and pad.limit() == limit and pad.undo_count() == 2
+  for word in ["d", "e", "f"] {
+    pad.perform(:write(word))
+    pad.end_run()
+  }
+
+  expect pad.undo_count() == count
+  undo_times(edit pad, count)
+  expect pad.state() == oldest
+}
+
+test "a lower limit forgets no more than it has to, and keeps one step" {
+  var pad = after_steps(["abcd", "ef", "g", "hij"], in_letters(), 20)
+  expect pad.set_limit(10) and pad.undo_count() == 4
+  expect pad.set_limit(5) and pad.undo_count() == 2 and pad.size() == 4
+  expect pad.set_limit(2) and pad.undo_count() == 1 and pad.size() == 3
+  expect pad.undo() and pad.state() == "abcdefg"
+}
+
+test "typing goes on merging, within the new limit" {
+  var pad = after_writing(["a", "b"], in_letters(), 10)
+  pad.set_limit(3)
+  pad.perform(:write("c"))
+  expect pad.undo_count() == 1 and pad.next_undo() is some([:write("abc")])
+  pad.perform(:write("d"))
+  expect pad.undo_count() == 1 and pad.next_undo() is some([:write("d")])
+  expect pad.undo() and pad.state() == "abc"
+}
+
+test "a run outlasts the steps before it" {
+  var pad = after_steps(["a", "b"])
+  pad.perform(:write("c"))
+  pad.set_limit(1)
+  pad.perform(:write("d"))
+  expect versions(pad) == ["ab", "abcd"]
+}
+
+test "a saved history stays clean under a lower limit" {
+  var pad = after_steps(["a", "b", "c"])
+  pad.mark_saved()
+  expect pad.set_limit(1) and pad.is_clean()
+  expect pad.undo() and pad.state() == "ab" and not pad.is_clean()
+  expect pad.redo() and pad.state() == "abc" and pad.is_clean()
+}
+
+test "the limit can't be changed while a gesture is open" {
+  var pad = after_steps(["a", "b", "c"], limit: 5)
+  pad.begin_gesture()
+  pad.perform(:write("d"))
+  expect not pad.set_limit(1) and pad.limit() == 5 and pad.undo_count() == 3
+  expect pad.commit_gesture() and pad.undo_count() == 4
+  expect pad.set_limit(1) and pad.undo_count() == 1
+  expect pad.undo() and pad.state() == "abc"
+}
+
+test "an empty history takes a new limit" {
+  var pad = after_steps([])
+  expect pad.set_limit(1) and pad.limit() == 1 and pad.is_clean() and versions(pad) == [""]
+}
+
+test "the undo steps go first, and then the farthest redo steps" {
+  var pad = after_steps(["a", "b", "c", "d", "e"])
+  undo_times(edit pad, 3)
+  pad.set_limit(4)
+  expect versions(pad) == ["a", "ab", "abc", "abcd", "abcde"]
+  pad.set_limit(2)
+  expect versions(pad) == ["ab", "abc", "abcd"]
+  pad.set_limit(1)
+  expect versions(pad) == ["ab", "abc"] and pad.state() == "ab" and pad.size() == 1
+}
+
+test "the next redo step is kept, even if it's too large by itself" {
+  var pad = after_steps(["a", "wxyz", "b"], in_letters())
+  undo_times(edit pad, 2)
+  pad.set_limit(2)
+  expect versions(pad) == ["a", "awxyz"] and pad.state() == "a" and pad.size() == 4
+}
+
+test "an undo step goes first, even if a large redo step has to go too" {
+  var pad = after_steps(["a", "b", "0123456789"], in_letters())
+  undo_times(edit pad, 2)
+  pad.set_limit(5)
+  expect versions(pad) == ["a", "ab"]
+}
+
+test "a save lasts for just as long as its position is left" {
+  saved_at = each(0..=5)
+  var pad = after_steps(["a", "b", "c", "d", "e"])
+  undo_times(edit pad, 5 - saved_at)
+  pad.mark_saved()
+  while pad.redo() {}
+  undo_times(edit pad, 3)
+  pad.set_limit(2)
+  expect pad.is_clean() == (saved_at == 2)
+  expect versions(pad) == ["ab", "abc", "abcd"]
+  expect clean_versions(pad) == versions(pad).filter(text => text.size == saved_at)
+
+  // New steps in the places of the forgotten ones aren't taken for the save.
+  pad.set_limit(no_limit)
+  while pad.redo() {}
+  pad.perform(:write("x"))
+  expect not pad.is_clean()
+}
