@@ -1,7 +1,7 @@
 // Compares a History with a model that keeps a whole copy of each version of the text. The model
 // never reverses or merges a command, and knows its saved version by a serial number.
 import random
-import undo_history { Group, Limit, Rules }
+import undo_history { Group, Limit, Rules, no_limit }
 import ./notepad {
   Edit, Notepad, Problem, backspacing, bytes_in, clean_versions, merging, versions,
 }
@@ -32,6 +32,7 @@ type Action =
   | begin
   | commit
   | cancel
+  | set_limit(Limit)
 
 type GaveUp {}
 
@@ -85,6 +86,7 @@ fn after_group(from: Outcome, lines: [Line]) -> Outcome? {
 fn Model.shown(self) -> Version { @drafts.last() else @now }
 fn Model.all(self) -> List<Version> { @past + [@now] + @future }
 fn Model.size(self) -> Int { @all()[1..].sum(version => @size_of(version.commands)) }
+fn Model.is_too_large(self) -> Bool { @size() > @setup.limit and @past.size + @future.size > 1 }
 
 fn Model.size_of(self, step: [Edit]) -> Int {
   if @setup.counts_bytes { bytes_in(step) } else { 1 }
@@ -119,7 +121,7 @@ fn Model.whole_run(self, change: Change, text: Str) -> Edit? {
 
 // Returns false if the action failed, or there was nothing for it to do.
 fn Model.act(edit self, action: Action) -> Bool {
-  if action is :undo | :redo and not @drafts.is_empty() { return false }
+  if action is :undo | :redo | :set_limit(_) and not @drafts.is_empty() { return false }
   start = Outcome { text: @shown().text, commands: [] }
   match action {
     :change(change) => {
@@ -159,6 +161,11 @@ fn Model.act(edit self, action: Action) -> Bool {
       if not draft.commands.is_empty() { @keep(draft) }
     }
     :cancel => if @drafts.pop() is none { return false }
+    :set_limit(limit) => {
+      @setup.limit = limit
+      while @is_too_large() and not @past.is_empty() { _ = @past.remove(0) }
+      while @is_too_large() { @future.pop() }
+    }
   }
 
   if action is :undo | :redo | :save | :end_run | :begin | :commit | :cancel { @is_typing = false }
@@ -200,6 +207,7 @@ fn act(edit pad: Notepad, action: Action) -> Bool {
     :begin => pad.begin_gesture()
     :commit => return pad.commit_gesture()
     :cancel => return pad.cancel_gesture()
+    :set_limit(limit) => return pad.set_limit(limit)
   }
 
   true
@@ -218,7 +226,7 @@ fn expect_agreement(actions: [Action], setup: Setup) {
     expect pad.next_undo()
       == if model.past.is_empty() { none } else { some(model.now.commands[..]) }
     expect pad.next_redo() == model.future.first()?.commands
-    expect pad.size() == model.size()
+    expect pad.size() == model.size() and pad.limit() == model.setup.limit
     expect pad.is_clean() == (model.saved_serial == model.shown().serial)
 
     // Undo can't walk the steps during a gesture, so this looks at what cancelling would leave.
@@ -269,6 +277,8 @@ const gesture_actions: List<Action> = [
   :save,
   :forget_save,
 ]
+
+const limit_actions: List<Action> = [:set_limit(1), :set_limit(3), :set_limit(no_limit)]
 
 fn expect_agreement_in_short_sessions(
   choices: [Action],
@@ -321,6 +331,41 @@ test "it agrees with the model in a long session with gestures" {
   for _ in 0..3000 { actions.push(choices[rng.below(choices.size)]) }
   expect_agreement(actions, Setup {
     limit: each(1, 4, 20),
+    counts_bytes: each(false, true),
+    merges_backspace: each(false, true),
+  })
+}
+
+test "it agrees with the model in every short session that changes the limit" {
+  setup = Setup { limit: 5, counts_bytes: each(false, true), merges_backspace: true }
+  choices = limit_actions + [:change(:write(:b)), :change(:erase(:b)), :undo, :redo]
+
+  // Steps of 1, 0, 2 and 2 bytes, with a save in their middle and a run open on the last.
+  steps: List<Action> = [
+    :change(:write(:a)),
+    :end_run,
+    :change(:write(:empty)),
+    :save,
+    :change(:write(:ab)),
+    :end_run,
+    :change(:write(:ab)),
+  ]
+
+  undos = List<Action>.filled(each(0, 3), :undo)
+  expect_agreement_in_short_sessions(choices, setup, steps + undos)
+}
+
+test "it agrees with the model in a long session that changes the limit" {
+  // Undo is common, so that the limit often changes with steps on both sides of the position.
+  choices = common_actions
+    + shrinking_actions
+    + gesture_actions
+    + limit_actions
+    + [:commit, :commit, :undo, :undo, :set_limit(20)]
+  var rng = random.new(1), actions = List<Action>()
+  for _ in 0..3000 { actions.push(choices[rng.below(choices.size)]) }
+  expect_agreement(actions, Setup {
+    limit: no_limit,
     counts_bytes: each(false, true),
     merges_backspace: each(false, true),
   })
