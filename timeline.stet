@@ -8,6 +8,8 @@ pub type Timeline<Command: Owned> {
   pub readonly limit: Size,
   // Oldest first.
   pub readonly steps: Deque<Step<Command>> = Deque(),
+  // The most that `steps` has held since it last gave back its spare room.
+  peak_count: Size = 0,
   // The sum of the steps' sizes.
   pub readonly size: Int = 0,
   // The steps before this position can be undone, and the rest can be redone.
@@ -53,6 +55,7 @@ pub fn Timeline.add(edit self, take step: Step<Command>, opens_run: Bool) {
   @discard_redo_steps()
   @size += step.size
   @steps.push_back(step)
+  @peak_count = max(@peak_count, @steps.size)
   @position += 1
   @is_run_open = opens_run
   while @size > @limit and @position > 1 {
@@ -81,6 +84,13 @@ pub fn Timeline.set_limit(edit self, limit: Size) {
     decreases @steps.size
 
     if @position > 0 { @drop_oldest() } else { @drop_farthest_redo() }
+  }
+
+  // Shrinking moves every step that's left, so it waits until as many have gone. Otherwise lowering
+  // the limit a little at a time would take quadratic time.
+  if @steps.size <= @peak_count / 2 {
+    @steps.shrink_to_fit()
+    @peak_count = @steps.size
   }
 }
 

@@ -134,3 +134,32 @@ test "memory stays in proportion to the limit, whatever is done over and over" {
 
   expect size <= limit_bytes
 }
+
+// The ways in which a long history can come down to a single step.
+type Descent = at_once | a_step_at_a_time | from_redo_steps | after_a_new_step
+
+test "lowering the limit gives back the memory of the steps, and the room that they took up" {
+  descent = each(Descent.all)
+  size = tasks.isolated(limits: memory_cap, () => {
+    // If each held on to as little as 16 bytes for a step that's gone, they'd be over the cap.
+    var mosaics = List.filled_by(300, _ => new_mosaic())
+    for edit mosaic in mosaics {
+      for _ in 0..limit_bytes / tile_bytes { mosaic.perform(Tile {}) }
+      match descent {
+        :at_once => {}
+        :a_step_at_a_time => while mosaic.undo_count() > 1 { mosaic.set_limit(mosaic.size() - 1) }
+        :from_redo_steps => while mosaic.undo() {}
+        :after_a_new_step => {
+          while mosaic.undo() {}
+          mosaic.perform(Tile {})
+        }
+      }
+
+      mosaic.set_limit(tile_bytes)
+    }
+
+    mosaics.sum(mosaic => mosaic.size())
+  })
+
+  expect size == 300 * tile_bytes
+}
