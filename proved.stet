@@ -327,6 +327,28 @@ pub fn Session.end_run(edit self) {
   @history.end_run()
 }
 
+pub fn Session.set_limit(edit self, limit: Limit) -> ignorable Bool {
+  spec was = old @history
+
+  claim never panics
+  claim result == not was.gestures.is_open() and @history.state() == was.state()
+  claim if result { @history.limit() == limit } else { identical(self, old self) }
+
+  // Each undo and redo that's left leads to the version that it did before.
+  claim @versions == around(old @versions, was.undo_count(), @history)
+
+  has_changed = @history.set_limit(limit)
+  @versions = proof_only(around(@versions, was.undo_count(), @history))
+  has_changed
+}
+
+// The version at this position, and as many on each side of it as the history can undo and redo.
+spec fn around(versions: [State], position: Int, history: AnyHistory) -> [State] {
+  require history.undo_count() <= position, position + history.redo_count() < versions.size
+
+  versions[position - history.undo_count()..=position + history.redo_count()]
+}
+
 // Whether the user has moved this far among the same versions.
 spec fn Session.has_moved(self, was: Session, distance: Int) -> Bool {
   @versions == was.versions
@@ -385,6 +407,7 @@ pub type Call =
   | end_run
   | save
   | forget_saved
+  | set_limit(Limit)
   | begin
   | commit
   | cancel
@@ -411,6 +434,7 @@ fn Session.work_in_gesture(edit self, calls: [Call]) -> Bool {
       :end_run => @end_run()
       :save => @save()
       :forget_saved => @forget_saved()
+      :set_limit(limit) => @set_limit(limit)
       :begin => @begin_gesture()
       :commit => if is_in_inner { @commit_gesture() }
       :cancel => if is_in_inner { @cancel_gesture() }

@@ -79,8 +79,13 @@ pub fn Timeline.end_run(edit self) { @is_run_open = false }
 // Changes the limit, and drops steps until the rest fit or just one is left. The oldest undo steps
 // go first. Redo can't skip a step, so after those it's the farthest redo steps.
 pub fn Timeline.set_limit(edit self, limit: Size) {
+  spec was = old self
+
+  claim @limit == limit and @fits() and @is_cut_from(was)
+
   @limit = limit
   while @size > @limit and @steps.size > 1 {
+    invariant @is_cut_from(was)
     decreases @steps.size
 
     if @position > 0 { @drop_oldest() } else { @drop_farthest_redo() }
@@ -153,6 +158,28 @@ pub fn Timeline.forget_saved(edit self) { @saved = none }
 
 // Whether the steps are within the limit, or else are a single step.
 pub spec fn Timeline.fits(self) -> Bool { @size <= @limit or @steps.size == 1 }
+
+// Whether steps have only been dropped from the ends, in the order that a lower limit drops them.
+pub spec fn Timeline.is_cut_from(self, was: Timeline<Command>) -> Bool {
+  start = was.position - @position
+  end = start + @steps.size
+  0 <= start
+    and end <= was.steps.size
+    and identical(@steps.items(), was.steps.items()[start..end])
+    and @steps.size >= min(was.steps.size, 1)
+    // Redo steps only go once the undo steps have, and there was no room for the last to go.
+    and (if end < was.steps.size {
+      @position == 0 and @size + was.steps[end].size > @limit
+    } else {
+      start == 0 or @size + was.steps[start - 1].size > @limit
+    })
+    // The marker stays on its position for as long as that can be reached.
+    and (if was.saved is some(at) and start <= at <= end {
+      @saved == at - start
+    } else {
+      @saved is none
+    })
+}
 
 // Every step from the very first state to a position, including those that have been dropped.
 spec fn Timeline.path_to(self, position: Int) -> [Step<Command>] {

@@ -333,6 +333,24 @@ pub fn History.limit(self) -> Limit { @timeline.limit }
 // farthest redo steps, until the rest do or just one is left. It doesn't end a run. Returns false,
 // and changes nothing, if a gesture is open.
 pub fn History.set_limit(edit self, limit: Limit) -> ignorable Bool {
+  spec was = old self
+
+  claim result == not was.gestures.is_open()
+  claim if result {
+    @limit() == limit and @timeline.is_cut_from(was.timeline)
+  } else {
+    identical(self, was)
+  }
+
+  // It never costs the user their document, their save or their run, or a step while all still fit.
+  claim identical(@state(), was.state()) and @is_clean() == was.is_clean()
+  claim @is_run_open() == was.is_run_open()
+  claim if was.size() <= limit {
+    identical(@timeline.steps.items(), was.timeline.steps.items())
+  }
+
+  claim if result { @size() <= limit or @undo_count() + @redo_count() == 1 }
+
   if @gestures.is_open() { return false }
   @timeline.set_limit(limit)
   true
