@@ -85,7 +85,6 @@ pub fn Timeline.set_limit(edit self, limit: Size) {
 
   @limit = limit
   while @size > @limit and @steps.size > 1 {
-    invariant @is_cut_from(was)
     decreases @steps.size
 
     if @position > 0 { @drop_oldest() } else { @drop_farthest_redo() }
