@@ -15,6 +15,7 @@
 8. A gesture that I cancel costs me nothing. My document and my undo and redo steps are as they were when it began, and so is the saved marker, unless a save was made or forgotten meanwhile.
 9. One undo takes back a whole committed gesture, and nothing else.
 10. Changing the limit never changes my document, or whether it's saved. While a gesture is open, the limit can't be changed.
+11. A program that uses the package as README.md says can be released, whichever calls it makes, and even if it allows only explicit panics.
 
 ## Other rules
 - Beginning a gesture ends the run even if the gesture is then cancelled, or has no commands. So the typing on either side of it makes two steps.

@@ -12,7 +12,7 @@ pub type Gestures<Command: Owned> {
   // How many of the commands came before the last save. The saved point is this far past the
   // timeline's marker.
   pub readonly saved_count: Size = 0,
-}
+} where if is_run_open { commands.size > 0 }
   // Every command is in the outermost gesture, and each gesture is inside those before it.
   claim if @starts.is_empty() { @commands.is_empty() } else { @starts[0] == 0 }
   claim every inner in 0..@starts.size {
@@ -48,7 +48,11 @@ pub fn Gestures.extend_run(edit self, take command: Command) {
   @commands[@commands.size - 1] = command
 }
 
-pub fn Gestures.end_run(edit self) { @is_run_open = false }
+pub fn Gestures.end_run(edit self) {
+  claim not @is_run_open
+
+  @is_run_open = false
+}
 
 pub fn Gestures.add_group(edit self, take commands: List<Command>) {
   require @is_open()
@@ -71,10 +75,12 @@ pub fn Gestures.commit(edit self) -> List<Command> {
 // Closes the innermost gesture. Returns its commands, for the caller to reverse.
 pub fn Gestures.cancel(edit self) -> List<Command> {
   require @is_open()
+  claim never panics
 
   if @starts.size == 1 { return @close_outermost() }
   @end_run()
   start = @starts.remove(@starts.size - 1)
+  if start > @commands.size { panic("a gesture still has the commands from before it") }
   if @saved_count > start { @saved_count = 0 }
   @commands.split_off(start)
 }

@@ -4,8 +4,10 @@
 // What one undo takes back. Its commands are in the order that they were applied.
 pub data Step<Command: Owned> { commands: List<Command>, size: Size }
 
+pub type Limit = Size where it >= 1
+
 pub type Timeline<Command: Owned> {
-  pub readonly limit: Size,
+  pub readonly limit: Limit,
   // Oldest first.
   pub readonly steps: Deque<Step<Command>> = Deque(),
   // The most that `steps` has held since it last gave back its spare room.
@@ -28,7 +30,7 @@ pub type Timeline<Command: Owned> {
   // A run is only open at the newest step, and never when that step has been saved.
   claim if @is_run_open { 0 < @position == @steps.size and @saved != @position }
 
-pub fn Timeline.new(limit: Size) -> Timeline<Command> { Timeline { limit } }
+pub fn Timeline.new(limit: Limit) -> Timeline<Command> { Timeline { limit } }
 
 // Adds a step at the current position, in place of any that could have been redone. Then drops
 // the oldest steps until the rest fit, though never the new one.
@@ -37,6 +39,7 @@ pub fn Timeline.add(edit self, take step: Step<Command>, opens_run: Bool) {
 
   spec wanted = (old @steps).items()[..old @position] + [old step]
 
+  claim never panics
   claim 1 <= @steps.size <= wanted.size
     and identical(@steps.items(), wanted[wanted.size - @steps.size..])
   claim @position == @steps.size and @is_run_open == opens_run and @limit == old @limit
@@ -53,7 +56,7 @@ pub fn Timeline.add(edit self, take step: Step<Command>, opens_run: Bool) {
   }
 
   @discard_redo_steps()
-  @size += step.size
+  @size = plus(@size, step.size)
   @steps.push_back(step)
   @peak_count = max(@peak_count, @steps.size)
   @position += 1
@@ -67,7 +70,7 @@ pub fn Timeline.add(edit self, take step: Step<Command>, opens_run: Bool) {
 
 // Replaces the newest step with one that also does the run's next command.
 pub fn Timeline.extend_run(edit self, take step: Step<Command>) {
-  require @is_run_open
+  require @is_run_open, @position > 0
   proved require @fits()
 
   @go_back()
@@ -78,9 +81,10 @@ pub fn Timeline.end_run(edit self) { @is_run_open = false }
 
 // Changes the limit, and drops steps until the rest fit or just one is left. The oldest undo steps
 // go first. Redo can't skip a step, so after those it's the farthest redo steps.
-pub fn Timeline.set_limit(edit self, limit: Size) {
+pub fn Timeline.set_limit(edit self, limit: Limit) {
   spec was = old self
 
+  claim never panics
   claim @limit == limit and @fits() and @is_cut_from(was)
 
   @limit = limit
@@ -101,7 +105,10 @@ pub fn Timeline.set_limit(edit self, limit: Size) {
 fn Timeline.discard_redo_steps(edit self) {
   claim @size <= old @size
 
-  while @steps.size > @position and @steps.pop_back() is some(step) { @size -= step.size }
+  while @steps.size > @position and @steps.pop_back() is some(step) {
+    @size = plus(@size, -step.size)
+  }
+
   if @saved is some(at) and at > @position { @saved = none }
 }
 
@@ -112,7 +119,7 @@ fn Timeline.drop_oldest(edit self) {
 
   @position -= 1
   oldest = @steps.pop_front() else panic("there's a step before the position")
-  @size -= oldest.size
+  @size = plus(@size, -oldest.size)
   @saved = if @saved is some(at) and at > 0 { at - 1 } else { none }
   @dropped = proof_only(@dropped + [oldest])
 }
@@ -121,8 +128,13 @@ fn Timeline.drop_farthest_redo(edit self) {
   require @position < @steps.size
 
   farthest = @steps.pop_back() else panic("there's a step after the position")
-  @size -= farthest.size
+  @size = plus(@size, -farthest.size)
   if @saved is some(at) and at > @steps.size { @saved = none }
+}
+
+// Only the claims show that a total of sizes can't overflow, so a plain `+` won't do for one.
+fn plus(total: Int, change: Int) -> Int {
+  total.checked_add(change) else panic("the steps' sizes add up to an Int")
 }
 
 pub fn Timeline.go_back(edit self) {

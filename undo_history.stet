@@ -5,7 +5,9 @@
 
 pub module
 
-// A panic here would cost a user their unsaved work.
+// A panic here would cost a user their unsaved work. Each caller's release proves the guards again,
+// and may not manage the claims. So a guard has to follow from a type, a `where` or a `require`. If
+// it takes a claim, write a `panic`, and claim that it's never reached.
 must only panic explicitly
 
 import ./gestures { Gestures }
@@ -49,7 +51,7 @@ internal fn Rules.reverse_all(self, edit state: State, commands: [Command]) {
 }
 
 // How large a history's steps may be in all. It can't be 0, since one step is always kept.
-pub type Limit = Size where it >= 1
+pub type Limit = timeline.Limit
 
 // The largest Size, which is more than any memory holds.
 pub const no_limit: Limit = 1 << 56
@@ -70,7 +72,7 @@ pub type History<State: Owned, Command: Owned, Reason: Owned + Copy = Text> {
   internal readonly gestures: Gestures<Command>,
 }
   claim @current is not none
-  claim @timeline.limit >= 1 and @timeline.fits()
+  claim @timeline.fits()
   claim if @timeline.is_run_open { @timeline.steps[@timeline.position - 1].commands.size == 1 }
   claim not (@timeline.is_run_open and @gestures.is_open())
   claim if @gestures.saved_count > 0 and @timeline.saved is some(at) { at == @timeline.position }

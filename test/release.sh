@@ -31,7 +31,7 @@ cat true
 0 false'
 
 # A release only proves the code that it reaches, so this program has to make every call there is.
-caller=$package/test/callers/every_call.stet
+caller=$package/tests/every_call.stet
 calls=$(sed -nE 's/^pub fn (History|Group)\.([a-z_]+).*/\2/p' "$package/undo_history.stet")
 for call in $calls; do
   if ! grep -q "\.$call(" "$caller"; then

@@ -2,7 +2,7 @@
 // releases it from a project of its own.
 must only panic explicitly
 
-import undo_history { History, Refused, Rules, no_limit }
+import undo_history { History, Limit, Refused, Rules, no_limit }
 
 // A stack of blocks, which can't be copied.
 unique type Tower { blocks: List<Int> = [] }
@@ -83,7 +83,7 @@ fn main() {
   game.undo()
   game.redo()
   show(game)
-  game.set_limit(3)
+  if Limit.of(game.undo_count()) is some(limit) { game.set_limit(limit) }
   show(game)
   game.set_limit(no_limit)
   game.undo()
