@@ -16,6 +16,7 @@
 9. One undo takes back a whole committed gesture, and nothing else.
 10. Changing the limit never changes my document, or whether it's saved. While a gesture is open, the limit can't be changed.
 11. A program that uses the package as README.md says can be released, whichever calls it makes, and even if it allows only explicit panics.
+12. Once I have a history, no call takes more time or stack because my document is large, apart from my own functions.
 
 ## Other rules
 - Beginning a gesture ends the run even if the gesture is then cancelled, or has no commands. So the typing on either side of it makes two steps.

@@ -65,8 +65,9 @@ Refused<Reason: Owned + Copy + Shown> is Shown {
 
 pub type History<State: Owned, Command: Owned, Reason: Owned + Copy = Text> {
   internal readonly rules: Rules<State, Command, Reason>,
-  // This is only none during a call of `group`, whose Group has the state.
-  current: State?,
+  // This is only none during a call of `group`, whose Group has the state. It's in a Box so that
+  // handing it over moves a pointer, even if the state is a large array.
+  current: Box<State>?,
   internal readonly timeline: Timeline<Command>,
   // Their commands come after the timeline's position, and only join it when they're committed.
   internal readonly gestures: Gestures<Command>,
@@ -104,14 +105,19 @@ pub fn History.new(
   claim not result.gestures.is_open()
   claim result.timeline.limit == limit and identical(result.rules, old rules)
 
-  History { rules, current: some(state), timeline: Timeline.new(limit), gestures: Gestures.new() }
+  History {
+    rules,
+    current: some(Box.of(state)),
+    timeline: Timeline.new(limit),
+    gestures: Gestures.new(),
+  }
 }
 
 // Lends the current state, without copying it.
 pub fn History.state(self) -> read State {
   claim never panics
 
-  @current else state_is_away()
+  (@current else state_is_away()).value
 }
 
 fn state_is_away() -> never { panic("a History has its state between calls") }
@@ -139,7 +145,7 @@ pub fn History.perform(edit self, take command: Command) fails Refused<Reason> {
   }
 
   if @rules.check(@state(), command) is some(reason) { fail Refused { reason } }
-  edit state = @current else state_is_away()
+  edit state = (@current else state_is_away()).value
   @rules.apply(edit state, command)
   if @gestures.is_open() {
     @add_to_gesture(command)
@@ -284,7 +290,7 @@ pub fn History.cancel_gesture(edit self) -> ignorable Bool {
 
   if not @gestures.is_open() { return false }
   saved_count = @gestures.saved_count
-  edit state = @current else state_is_away()
+  edit state = (@current else state_is_away()).value
   @rules.reverse_all(edit state, @gestures.cancel())
   if @gestures.commands.size < saved_count { @timeline.forget_saved() }
   true
@@ -300,7 +306,7 @@ pub fn History.undo(edit self) -> ignorable Bool {
   claim if result { @has_only_moved(old self, -1) } else { identical(self, old self) }
 
   if not @can_undo() { return false }
-  edit state = @current else state_is_away()
+  edit state = (@current else state_is_away()).value
   @rules.reverse_all(edit state, @timeline.steps[@timeline.position - 1].commands)
   @timeline.go_back()
   true
@@ -314,7 +320,7 @@ pub fn History.redo(edit self) -> ignorable Bool {
   claim if result { @has_only_moved(old self, 1) } else { identical(self, old self) }
 
   if not @can_redo() { return false }
-  edit state = @current else state_is_away()
+  edit state = (@current else state_is_away()).value
   @rules.apply_all(edit state, @timeline.steps[@timeline.position].commands)
   @timeline.go_forward()
   true
@@ -450,7 +456,7 @@ spec fn History.has_only_moved(self, was: History<State, Command, Reason>, dista
 // which rules out a copy, and it borrows from its History, which rules out a swap with another's.
 pub unique type Group<State: Owned, Command: Owned, Reason: Owned + Copy = Text> {
   internal readonly rules: read Rules<State, Command, Reason>,
-  current: State,
+  current: Box<State>,
   // What the open groups have applied so far, oldest first.
   internal readonly commands: List<Command> = [],
   // Why the innermost open group is bound to fail, even if its body catches the failure.
@@ -458,14 +464,14 @@ pub unique type Group<State: Owned, Command: Owned, Reason: Owned + Copy = Text>
 }
 
 // Lends the state, with the group's commands so far applied to it.
-pub fn Group.state(self) -> read State { @current }
+pub fn Group.state(self) -> read State { @current.value }
 
 // Applies a command as part of this group. Once one has been refused, so is every later one, for
 // the same reason.
 pub fn Group.perform(edit self, take command: Command) fails Refused<Reason> {
-  if @refusal is none { @refusal = @rules.check(@current, command) }
+  if @refusal is none { @refusal = @rules.check(@current.value, command) }
   @fail_if_refused()
-  @rules.apply(edit @current, command)
+  @rules.apply(edit @current.value, command)
   @commands.push(command)
 }
 
@@ -495,7 +501,7 @@ fn Group.roll_back_to(edit self, start: Size) {
     panic("a group's body can't remove the commands before its own")
   }
 
-  @rules.reverse_all(edit @current, @commands[start..])
+  @rules.reverse_all(edit @current.value, @commands[start..])
   @commands.truncate(start)
   @refusal = none
 }
