@@ -82,7 +82,55 @@ test "an empty history takes a new limit" {
   expect pad.set_limit(1) and pad.limit() == 1 and pad.is_clean() and versions(pad) == [""]
 }
 
-test "the undo steps go first, and then the farthest redo steps" {
+test "a paste that was undone goes alone, if it can't fit" {
+  var pad = after_steps([], in_letters(), 1000)
+  for count in 1..=50 {
+    pad.perform(:write("x"))
+    if count == 10 { pad.mark_saved() } else { pad.end_run() }
+  }
+
+  pad.perform(:write("p".repeat(900)))
+  expect pad.undo() and pad.set_limit(500)
+  expect pad.undo_count() == 50 and pad.redo_count() == 0 and pad.size() == 50
+  undo_times(edit pad, 40)
+  expect pad.state() == "x".repeat(10) and pad.is_clean()
+}
+
+test "redo steps that can't fit go first, and then the oldest undo steps" {
+  (limit, undo_count, oldest) = each((6, 3, ""), (4, 2, "ab"))
+  var pad = after_steps(["ab", "c", "d", "ef", "0123456789", "g"], in_letters())
+  undo_times(edit pad, 3)
+  expect pad.set_limit(limit) and pad.state() == "abcd"
+  expect pad.undo_count() == undo_count and pad.redo_count() == 1 and pad.size() == limit
+  expect pad.redo() and pad.state() == "abcdef"
+  undo_times(edit pad, undo_count + 1)
+  expect pad.state() == oldest
+}
+
+test "if nothing fits, the newest undo step is kept" {
+  var pad = after_steps(["abc", "defg", "hijkl"], in_letters())
+  expect pad.undo() and pad.set_limit(2)
+  expect pad.undo_count() == 1 and pad.redo_count() == 0 and pad.size() == 4
+  expect pad.undo() and pad.state() == "abc"
+}
+
+test "if nothing fits and there's nothing to undo, the next redo step is kept" {
+  var pad = after_steps(["abc", "defg", "hijkl"], in_letters())
+  undo_times(edit pad, 3)
+  pad.set_limit(2)
+  expect pad.undo_count() == 0 and pad.redo_count() == 1 and pad.size() == 3
+  expect pad.redo() and pad.state() == "abc"
+}
+
+test "a low limit can leave only redo steps" {
+  var pad = after_steps(["a", "b", "c", "d", "e"])
+  undo_times(edit pad, 2)
+  expect pad.set_limit(3) and pad.undo_count() == 1 and pad.redo_count() == 2
+  expect pad.set_limit(2) and pad.undo_count() == 0 and pad.redo_count() == 2
+  expect pad.state() == "abc"
+}
+
+test "where each step counts as 1, all the undo steps go before any redo step" {
   var pad = after_steps(["a", "b", "c", "d", "e"])
   undo_times(edit pad, 3)
   pad.set_limit(4)
@@ -93,18 +141,18 @@ test "the undo steps go first, and then the farthest redo steps" {
   expect versions(pad) == ["ab", "abc"] and pad.state() == "ab" and pad.size() == 1
 }
 
-test "the next redo step is kept, even if it's too large by itself" {
+test "the next redo step goes if it's too large by itself, and the undo step stays" {
   var pad = after_steps(["a", "wxyz", "b"], in_letters())
   undo_times(edit pad, 2)
   pad.set_limit(2)
-  expect versions(pad) == ["a", "awxyz"] and pad.state() == "a" and pad.size() == 4
+  expect versions(pad) == ["", "a"] and pad.state() == "a" and pad.size() == 1
 }
 
-test "an undo step goes first, even if a large redo step has to go too" {
+test "an undo step is spared if a large redo step has to go anyway" {
   var pad = after_steps(["a", "b", "0123456789"], in_letters())
   undo_times(edit pad, 2)
   pad.set_limit(5)
-  expect versions(pad) == ["a", "ab"]
+  expect versions(pad) == ["", "a", "ab"]
 }
 
 test "a save lasts for just as long as its position is left" {
