@@ -359,6 +359,15 @@ pub fn History.set_limit(edit self, limit: Limit) -> ignorable Bool {
 
   claim if result { @size() <= limit or @undo_count() + @redo_count() == 1 }
 
+  // Next to the steps that it keeps, there's no room for another on either side.
+  claim if was.timeline.steps.get(was.undo_count() - @undo_count() - 1) is some(lost) {
+    @size() + lost.size > limit
+  }
+
+  claim if was.timeline.steps.get(was.undo_count() + @redo_count()) is some(lost) {
+    @size() + lost.size > limit
+  }
+
   if @gestures.is_open() { return false }
   @timeline.set_limit(limit)
   true

@@ -86,7 +86,6 @@ fn after_group(from: Outcome, lines: [Line]) -> Outcome? {
 fn Model.shown(self) -> Version { @drafts.last() else @now }
 fn Model.all(self) -> List<Version> { @past + [@now] + @future }
 fn Model.size(self) -> Int { @all()[1..].sum(version => @size_of(version.commands)) }
-fn Model.is_too_large(self) -> Bool { @size() > @setup.limit and @past.size + @future.size > 1 }
 
 fn Model.size_of(self, step: [Edit]) -> Int {
   if @setup.counts_bytes { bytes_in(step) } else { 1 }
@@ -109,6 +108,25 @@ fn Model.keep(edit self, version: Version) {
   @now = version
   @future.clear()
   while @size() > @setup.limit and @past.size > 1 { _ = @past.remove(0) }
+}
+
+// Whether the steps that led to these versions are within the limit.
+fn Model.has_room_for(self, ends: [Version]) -> Bool {
+  ends.sum(version => @size_of(version.commands)) <= @setup.limit
+}
+
+fn Model.cut_to_fit(edit self) {
+  does_undo_fit = not @past.is_empty() and @has_room_for([@now])
+  does_redo_fit = not @future.is_empty() and @has_room_for(@future[..1])
+  if does_undo_fit or does_redo_fit {
+    while not @has_room_for(@future) { @future.pop() }
+    while @size() > @setup.limit { _ = @past.remove(0) }
+  } else if @past.is_empty() {
+    @future.truncate(1)
+  } else {
+    @future.clear()
+    @past.remove_range(0, @past.size - 1)
+  }
 }
 
 // If this change joins a run of typing, returns the one command that writes all that the run added.
@@ -163,8 +181,7 @@ fn Model.act(edit self, action: Action) -> Bool {
     :cancel => if @drafts.pop() is none { return false }
     :set_limit(limit) => {
       @setup.limit = limit
-      while @is_too_large() and not @past.is_empty() { _ = @past.remove(0) }
-      while @is_too_large() { @future.pop() }
+      @cut_to_fit()
     }
   }
 
@@ -353,6 +370,23 @@ test "it agrees with the model in every short session that changes the limit" {
 
   undos = List<Action>.filled(each(0, 3), :undo)
   expect_agreement_in_short_sessions(choices, setup, steps + undos)
+}
+
+test "it agrees with the model on every lower limit, from every position among four steps" {
+  setup = Setup { limit: no_limit, counts_bytes: true, merges_backspace: false }
+  undos = List<Action>.filled(each(0..=4), :undo)
+  limit: Limit = each(1, 2, 3, 4, 5)
+
+  // Steps of 0, 1, 2 and 4 bytes.
+  write_ab = Line { work: :change(:write(:ab)), is_caught: false }
+  steps: List<Action> = [
+    :group([Line { work: :change(:write(:empty)), is_caught: false }]),
+    :group([write_a]),
+    :group([write_ab]),
+    :group([write_ab, write_ab]),
+  ]
+
+  expect_agreement_in_short_sessions(steps, setup, ending: undos + [:set_limit(limit)])
 }
 
 test "it agrees with the model in a long session that changes the limit" {
