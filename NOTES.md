@@ -1,8 +1,7 @@
 # Notes
 
 ## Open questions
-- **Which steps go when the limit is lowered after some undos?** The ticket begins with the oldest undo step, and doesn't mention redo steps. They count toward the limit, so they have to go too if forgetting every undo step isn't enough. They go from the far end, since redo can't skip a step. So the one step that's always kept is the next redo, if there is one, and someone who has undone a lot can be left with nothing to undo.
-- **Should an undo step be spared if a large redo step has to go anyway?** Take an undo step of size 1, redo steps of 1 and 10, and a new limit of 5. The ticket says to begin with the oldest undo step, so that goes, and then the 10, though the 10 alone would have been enough. "No more than it has to" is read as stopping as soon as the rest fit.
+None.
 
 ## Rules that must always hold
 1. Undo takes me back to just what I had, and redo brings back just what I undid, as long as the program's reversals and merges are faithful.
@@ -10,7 +9,7 @@
 3. Once I make a new change, nothing that I undid earlier can be redone on top of it. While a gesture is open, nothing can be undone or redone.
 4. I'm never told that my work is saved when it isn't, during a gesture or after it. If I can't get back to what I saved, it's unsaved until I save again.
 5. Typing after a save never joins the typing before it, so undo stops at what I saved.
-6. The history stays within its size limit, unless it holds a single step. That holds as soon as I've lowered the limit. It forgets the oldest undo steps first, then the farthest redo steps, and stops as soon as the rest fit. It gives back the memory of what it forgets, and a step holds no memory for commands that it didn't keep. A gesture doesn't count until it's committed.
+6. The history stays within its size limit, unless it holds a single step. That holds as soon as I've lowered the limit. Lowering it never forgets an undo or redo step that there's still room for, next to those that it keeps. It gives back the memory of what it forgets, and a step holds no memory for commands that it didn't keep. A gesture doesn't count until it's committed.
 7. Nothing changes my document behind undo's back, not even a group's body.
 8. A gesture that I cancel costs me nothing. My document and my undo and redo steps are as they were when it began, and so is the saved marker, unless a save was made or forgotten meanwhile.
 9. One undo takes back a whole committed gesture, and nothing else.

@@ -14,6 +14,8 @@ pub type Timeline<Command: Owned> {
   peak_count: Size = 0,
   // The sum of the steps' sizes.
   pub readonly size: Int = 0,
+  // The redo steps' share of that, so that a new limit doesn't have to walk them.
+  redo_size: Int = 0,
   // The steps before this position can be undone, and the rest can be redone.
   pub readonly position: Size = 0,
   // The position that was last saved, or none if it can't be reached any more.
@@ -25,6 +27,7 @@ pub type Timeline<Command: Owned> {
   pub readonly saved_path: ProofOnly<List<Step<Command>>> = proof_only([]),
 } where position <= steps.size
   claim @size == @steps.items().sum(step => step.size)
+  claim @redo_size == @steps.items()[@position..].sum(step => step.size)
   // The marker is only ever on the very steps that were saved.
   claim if @saved is some(at) { at <= @steps.size and identical(@path_to(at), @saved_path) }
   // A run is only open at the newest step, and never when that step has been saved.
@@ -63,6 +66,8 @@ pub fn Timeline.add(edit self, take step: Step<Command>, opens_run: Bool) {
   @is_run_open = opens_run
   while @size > @limit and @position > 1 {
     decreases @position
+    invariant @position == @steps.size and 1 <= @steps.size <= wanted.size
+    invariant identical(@steps.items(), wanted[wanted.size - @steps.size..])
 
     @drop_oldest()
   }
@@ -79,19 +84,31 @@ pub fn Timeline.extend_run(edit self, take step: Step<Command>) {
 
 pub fn Timeline.end_run(edit self) { @is_run_open = false }
 
-// Changes the limit, and drops steps until the rest fit or just one is left. The oldest undo steps
-// go first. Redo can't skip a step, so after those it's the farthest redo steps.
+// Changes the limit, and drops steps until the rest fit or just one is left. First go the redo
+// steps that couldn't fit even with no undo steps, from the farthest, and then the oldest undo
+// steps.
 pub fn Timeline.set_limit(edit self, limit: Limit) {
   spec was = old self
 
   claim never panics
   claim @limit == limit and @fits() and @is_cut_from(was)
 
-  @limit = limit
-  while @size > @limit and @steps.size > 1 {
-    decreases @steps.size
+  // A step that's kept though it doesn't fit is the newest undo step, if there was one.
+  claim if @size > limit { @position == min(was.position, 1) }
 
-    if @position > 0 { @drop_oldest() } else { @drop_farthest_redo() }
+  @limit = limit
+  while @redo_size > @limit and @position < @steps.size and @steps.size > 1 {
+    decreases @steps.size
+    invariant @position == was.position and @is_cut_from(was)
+
+    @drop_farthest_redo()
+  }
+
+  while @size > @limit and @position > 0 and @steps.size > 1 {
+    decreases @position
+    invariant @is_cut_from(was)
+
+    @drop_oldest()
   }
 
   // Shrinking moves every step that's left, so it waits until as many have gone. Otherwise lowering
@@ -104,11 +121,13 @@ pub fn Timeline.set_limit(edit self, limit: Limit) {
 
 fn Timeline.discard_redo_steps(edit self) {
   claim @size <= old @size
+  claim identical(@steps.items(), (old @steps).items()[..@position])
 
   while @steps.size > @position and @steps.pop_back() is some(step) {
     @size = plus(@size, -step.size)
   }
 
+  @redo_size = 0
   if @saved is some(at) and at > @position { @saved = none }
 }
 
@@ -116,9 +135,11 @@ fn Timeline.discard_redo_steps(edit self) {
 fn Timeline.drop_oldest(edit self) {
   require @position > 0, @steps.size > 1
   claim @position == old @position - 1
+  claim identical(@steps.items(), (old @steps).items()[1..])
 
   @position -= 1
   oldest = @steps.pop_front() else panic("there's a step before the position")
+  prove identical(@steps.items()[@position..], (old @steps).items()[old @position..])
   @size = plus(@size, -oldest.size)
   @saved = if @saved is some(at) and at > 0 { at - 1 } else { none }
   @dropped = proof_only(@dropped + [oldest])
@@ -126,9 +147,11 @@ fn Timeline.drop_oldest(edit self) {
 
 fn Timeline.drop_farthest_redo(edit self) {
   require @position < @steps.size
+  claim @steps.size == old @steps.size - 1
 
   farthest = @steps.pop_back() else panic("there's a step after the position")
   @size = plus(@size, -farthest.size)
+  @redo_size = plus(@redo_size, -farthest.size)
   if @saved is some(at) and at > @steps.size { @saved = none }
 }
 
@@ -139,14 +162,18 @@ fn plus(total: Int, change: Int) -> Int {
 
 pub fn Timeline.go_back(edit self) {
   require @position > 0
+  claim never panics
 
   @end_run()
   @position -= 1
+  @redo_size = plus(@redo_size, @steps[@position].size)
 }
 
 pub fn Timeline.go_forward(edit self) {
   require @position < @steps.size
+  claim never panics
 
+  @redo_size = plus(@redo_size, -@steps[@position].size)
   @position += 1
 }
 
@@ -178,12 +205,10 @@ pub spec fn Timeline.is_cut_from(self, was: Timeline<Command>) -> Bool {
     and end <= was.steps.size
     and identical(@steps.items(), was.steps.items()[start..end])
     and @steps.size >= min(was.steps.size, 1)
-    // Redo steps only go once the undo steps have, and there was no room for the last to go.
-    and (if end < was.steps.size {
-      @position == 0 and @size + was.steps[end].size > @limit
-    } else {
-      start == 0 or @size + was.steps[start - 1].size > @limit
-    })
+    // A redo step only goes if it couldn't fit even with no undo steps, and an undo step if it
+    // doesn't fit with the rest.
+    and (end == was.steps.size or @redo_size + was.steps[end].size > @limit)
+    and (start == 0 or @size + was.steps[start - 1].size > @limit)
     // The marker stays on its position for as long as that can be reached.
     and (if was.saved is some(at) and start <= at <= end {
       @saved == at - start

@@ -337,9 +337,9 @@ pub fn History.size(self) -> Int { @timeline.size }
 // The limit that the history was made with or last given, which may be `no_limit`.
 pub fn History.limit(self) -> Limit { @timeline.limit }
 
-// Changes the limit. If the steps no longer fit, it drops the oldest undo steps and then the
-// farthest redo steps, until the rest do or just one is left. It doesn't end a run. Returns false,
-// and changes nothing, if a gesture is open.
+// Changes the limit. If the steps no longer fit, it drops the redo steps that couldn't fit even
+// with no undo steps, and then the oldest undo steps, until the rest do or just one is left. It
+// doesn't end a run. Returns false, and changes nothing, if a gesture is open.
 pub fn History.set_limit(edit self, limit: Limit) -> ignorable Bool {
   spec was = old self
 
@@ -358,6 +358,7 @@ pub fn History.set_limit(edit self, limit: Limit) -> ignorable Bool {
   }
 
   claim if result { @size() <= limit or @undo_count() + @redo_count() == 1 }
+  claim if result and @size() > limit { @undo_count() == min(was.undo_count(), 1) }
 
   // Next to the steps that it keeps, there's no room for another on either side.
   claim if was.timeline.steps.get(was.undo_count() - @undo_count() - 1) is some(lost) {
