@@ -37,7 +37,10 @@ pub fn Timeline.new(limit: Limit) -> Timeline<Command> { Timeline { limit } }
 
 // Adds a step at the current position, in place of any that could have been redone. Then drops
 // the oldest steps until the rest fit, though never the new one.
-pub fn Timeline.add(edit self, take step: Step<Command>, opens_run: Bool) {
+//
+// If this were `pub`, each caller's release would have to prove its `proved require` again, and
+// most of the claims with it. So would `extend_run`'s.
+internal fn Timeline.add(edit self, take step: Step<Command>, opens_run: Bool) {
   proved require @fits()
 
   spec wanted = (old @steps).items()[..old @position] + [old step]
@@ -74,10 +77,12 @@ pub fn Timeline.add(edit self, take step: Step<Command>, opens_run: Bool) {
 }
 
 // Replaces the newest step with one that also does the run's next command.
-pub fn Timeline.extend_run(edit self, take step: Step<Command>) {
-  require @is_run_open, @position > 0
+internal fn Timeline.extend_run(edit self, take step: Step<Command>) {
+  require @is_run_open
   proved require @fits()
+  claim never panics
 
+  if @position == 0 { panic("a run has a step") }
   @go_back()
   @add(step, opens_run: true)
 }

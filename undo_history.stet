@@ -149,7 +149,7 @@ pub fn History.perform(edit self, take command: Command) fails Refused<Reason> {
   @rules.apply(edit state, command)
   if @gestures.is_open() {
     @add_to_gesture(command)
-  } else if @merged_step(command) is some(step) {
+  } else if @timeline.is_run_open and @merged_step(command) is some(step) {
     @timeline.extend_run(step)
   } else {
     @timeline.add(@measured([command]), opens_run: true)
@@ -168,9 +168,10 @@ fn History.add_to_gesture(edit self, take command: Command) {
   }
 }
 
-// The newest step with this command merged into it, if they may be merged.
+// The open run's step with this command merged into it, if they may be merged.
 fn History.merged_step(self, command: Command) -> Step<Command>? {
-  if not @timeline.is_run_open { return none }
+  require @timeline.is_run_open
+
   some([earlier]) = @next_undo() else panic("a run's step has just one command")
   step = @measured([try @rules.merge(earlier, command)])
 

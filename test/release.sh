@@ -12,15 +12,21 @@ stet new app tool empty
 cd app
 stet add "$package" local/undo_history
 
-# Releases src/main.stet, which has to print what's given.
+stop() {
+  printf '%s\n' "$@"
+  exit 1
+}
+
+# Releases src/main.stet, which has to print what's given. Whether the package's claims can be
+# proved again depends on the caller's types and functions, so the release mustn't need any.
 expect_release_to_print() {
   rm -rf out
-  stet release -o out/app
+  report=$(stet release -v -o out/app 2>&1) || stop "$report"
+  echo "$report" | grep -Eq '^claims: [0-9]+, not proved here' ||
+    stop "$report" "the release had to prove the package's claims"
+
   printed=$(out/app)
-  if [ "$printed" != "$1" ]; then
-    printf 'the release printed:\n%s\nand not:\n%s\n' "$printed" "$1"
-    exit 1
-  fi
+  [ "$printed" = "$1" ] || stop "the release printed:" "$printed" "and not:" "$1"
 }
 
 # README.md's first example, unchanged.
@@ -34,22 +40,19 @@ cat true
 caller=$package/tests/every_call.stet
 calls=$(sed -nE 's/^pub fn (History|Group)\.([a-z_]+).*/\2/p' "$package/undo_history.stet")
 for call in $calls; do
-  if ! grep -q "\.$call(" "$caller"; then
-    echo "every_call.stet doesn't call $call"
-    exit 1
-  fi
+  grep -q "\.$call(" "$caller" || stop "every_call.stet doesn't call $call"
 done
-
-# Whether a claim can be proved again depends on the caller's types and target, so no guard may
-# need one. This line would also list those that did.
-report=$(cd "$package" && stet check "$caller" -v 2>&1)
-if ! echo "$report" | grep -Eq '^Guards +[0-9]+ proved, 0 remain; [0-9]+ panics on purpose$'; then
-  echo "$report"
-  echo "each guard has to be proved without claims"
-  exit 1
-fi
 
 sed 's|^import undo_history|import local/undo_history|' "$caller" > src/main.stet
 stet build
 built=$(tmp/main)
 expect_release_to_print "$built"
+
+# Nor may a guard need a claim with other rules, such as proved.stet's, which stand for anyone's.
+# This line would also list those that did.
+cd "$package"
+for program in "$caller" proved.stet; do
+  report=$(stet check "$program" -v 2>&1) || stop "$report"
+  echo "$report" | grep -Eq '^Guards +[0-9]+ proved, [0-9]+ remain; [0-9]+ panics on purpose$' ||
+    stop "$report" "each guard has to be proved without claims"
+done
