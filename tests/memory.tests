@@ -1,6 +1,6 @@
 // A limit in bytes has to bound the memory that a history really holds, and not just its `size()`.
 import tasks
-import undo_history { Group, History, Rules }
+import undo_history { Group, History, Limit, Rules }
 
 const tile_bytes = 256
 const limit_bytes = 1 << 20
@@ -162,4 +162,35 @@ test "lowering the limit gives back the memory of the steps, and the room that t
   })
 
   expect size == 300 * tile_bytes
+}
+
+// The state is a number, and a command adds an amount to it, which is also its size.
+type Tally = History<Int, Size>
+
+fn add_on(edit total: Int, amount: Size) { total += amount }
+fn take_off(edit total: Int, amount: Size) { total -= amount }
+fn amount_in(amounts: [Size]) -> Size { amounts.sum() }
+
+fn full_tally(limit: Limit) -> Tally {
+  var tally = Tally.new(0, Rules { apply: add_on, reverse: take_off, size_of: amount_in }, limit)
+  for _ in 0..limit { tally.perform(1) }
+  tally
+}
+
+test "a million steps leave no memory behind when a new step replaces them" {
+  is_undone = each(true, false)
+  counts = tasks.isolated(limits: tasks.Limits { memory: 100 << 20 }, () => {
+    var tally = full_tally(1_000_000)
+    if is_undone {
+      while tally.undo() {}
+    }
+
+    tally.perform(if is_undone { 1 } else { 1_000_000 })
+
+    // This only fits if the history holds under 10 MB.
+    ballast = List.filled(90 << 20, u8(1))
+    (tally.undo_count(), tally.redo_count(), ballast.last())
+  })
+
+  expect counts == (1, 0, 1)
 }
