@@ -169,12 +169,32 @@ type Tally = History<Int, Size>
 
 fn add_on(edit total: Int, amount: Size) { total += amount }
 fn take_off(edit total: Int, amount: Size) { total -= amount }
+fn add_up(earlier: Size, later: Size) -> Size? { earlier + later }
 fn amount_in(amounts: [Size]) -> Size { amounts.sum() }
 
 fn full_tally(limit: Limit) -> Tally {
-  var tally = Tally.new(0, Rules { apply: add_on, reverse: take_off, size_of: amount_in }, limit)
-  for _ in 0..limit { tally.perform(1) }
+  rules = Rules { apply: add_on, reverse: take_off, merge: add_up, size_of: amount_in }
+  var tally = Tally.new(0, rules, limit)
+  for _ in 0..limit { add_step(edit tally, :command, 1) }
   tally
+}
+
+// The ways to make a step.
+type Maker = command | run | group | gesture
+
+fn add_step(edit tally: Tally, maker: Maker, amount: Size) {
+  match maker {
+    :command => tally.perform(amount)
+    :run => for _ in 0..amount { tally.perform(1) }
+    :group => tally.group((edit group) => group.perform(amount))
+    :gesture => {
+      tally.begin_gesture()
+      tally.perform(amount)
+      tally.commit_gesture()
+    }
+  }
+
+  tally.end_run()
 }
 
 test "a million steps leave no memory behind when a new step replaces them" {
@@ -193,4 +213,40 @@ test "a million steps leave no memory behind when a new step replaces them" {
   })
 
   expect counts == (1, 0, 1)
+}
+
+// The ways in which new steps can take the place of old ones.
+type Loss = discarded_at_once | discarded_slowly | pushed_out_at_once | pushed_out_slowly
+
+test "however steps go, the memory that's held is in proportion to those that are left" {
+  (loss, maker, left) = (each(Loss.all), each(Maker.all), each(1, 100))
+  limit = 2000
+
+  // There's room for one full history, and for twice what each step that's left needs. If each
+  // history held on to 8 bytes for a step that's gone, they'd be over the cap.
+  history_count = 100
+  cap = 600_000 + history_count * left * 150
+  counts = tasks.isolated(limits: tasks.Limits { memory: cap }, () => {
+    tallies = List.filled_by(history_count, _ => {
+      var tally = full_tally(limit)
+      match loss {
+        :discarded_at_once => {
+          while tally.undo_count() >= left { tally.undo() }
+          add_step(edit tally, maker, 1)
+        }
+        :discarded_slowly => while tally.undo_count() > left {
+          for _ in 0..2 { tally.undo() }
+          add_step(edit tally, maker, 1)
+        }
+        :pushed_out_at_once => add_step(edit tally, maker, limit - left + 1)
+        :pushed_out_slowly => for _ in 0..left { add_step(edit tally, maker, limit / left) }
+      }
+
+      tally
+    })
+
+    tallies.map(tally => tally.undo_count() + tally.redo_count())
+  })
+
+  expect counts.all(count => count == left)
 }
