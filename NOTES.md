@@ -9,7 +9,7 @@ None.
 3. Once I make a new change, nothing that I undid earlier can be redone on top of it. While a gesture is open, nothing can be undone or redone.
 4. I'm never told that my work is saved when it isn't, during a gesture or after it. If I can't get back to what I saved, it's unsaved until I save again.
 5. Typing after a save never joins the typing before it, so undo stops at what I saved.
-6. The history stays within its size limit, unless it holds a single step. That holds as soon as I've lowered the limit. Lowering it never forgets an undo or redo step that there's still room for, next to those that it keeps. It gives back the memory of what it forgets, and a step holds no memory for commands that it didn't keep. A gesture doesn't count until it's committed.
+6. The history stays within its size limit, unless it holds a single step. That holds as soon as I've lowered the limit. Lowering it never forgets an undo or redo step that there's still room for, next to those that it keeps. However steps go, their memory comes back with no further call, and a step holds no memory for commands that it didn't keep. A gesture doesn't count until it's committed.
 7. Nothing changes my document behind undo's back, not even a group's body.
 8. A gesture that I cancel costs me nothing. My document and my undo and redo steps are as they were when it began, and so is the saved marker, unless a save was made or forgotten meanwhile.
 9. One undo takes back a whole committed gesture, and nothing else.

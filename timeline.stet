@@ -74,6 +74,8 @@ internal fn Timeline.add(edit self, take step: Step<Command>, opens_run: Bool) {
 
     @drop_oldest()
   }
+
+  @free_spare_room()
 }
 
 // Replaces the newest step with one that also does the run's next command.
@@ -116,9 +118,17 @@ pub fn Timeline.set_limit(edit self, limit: Limit) {
     @drop_oldest()
   }
 
-  // Shrinking moves every step that's left, so it waits until as many have gone. Otherwise lowering
-  // the limit a little at a time would take quadratic time.
-  if @steps.size <= @peak_count / 2 {
+  @free_spare_room()
+}
+
+// Room for this many steps isn't worth freeing. A short history would allocate it again at each
+// edit.
+const few_steps = 32
+
+// Shrinking moves every step that's left, so it waits until as many have gone. Otherwise losing
+// steps a few at a time would take quadratic time.
+fn Timeline.free_spare_room(edit self) {
+  if @peak_count > few_steps and @steps.size <= @peak_count / 2 {
     @steps.shrink_to_fit()
     @peak_count = @steps.size
   }

@@ -44,4 +44,12 @@ fn main() {
 
   while picture.redo() {}
   ensure(picture.is_clean() and picture.state().all(color => color == 2), "the saved picture")
+
+  // Each edit now leaves one step fewer, which mustn't move all the rest to give back its room.
+  while picture.undo_count() > 1 {
+    for _ in 0..2 { picture.undo() }
+    picture.perform(Paint { cell: 0, from: picture.state()[0], to: 4 })
+  }
+
+  ensure(picture.undo() and picture.state().all(color => color == 1), "one step to be left")
 }
