@@ -206,8 +206,10 @@ pub fn Session.perform_in_gesture(edit self, command: Command) fails Refused<Rea
   spec now = @history.gestures.commands
   spec earlier = now[..now.size - 1]
   prove earlier == had or (had.size > 0 and earlier == had[..had.size - 1])
-  prove retraces(was.rules, base, earlier)
   prove links(was.rules, after(was.rules, base, earlier), now[now.size - 1], @history.state())
+
+  // The earlier ones can still be reversed, and a save among them stands for the same commands.
+  prove retraces(was.rules, base, earlier)
   prove @history.gestures.saved_commands() == was.gestures.saved_commands()
 }
 
@@ -440,6 +442,8 @@ fn Session.work_in_gesture(edit self, calls: [Call]) -> Bool {
       :cancel => if is_in_inner { @cancel_gesture() }
     }
 
+    // Taking each kind of call by itself keeps the search short.
+    prove @is_in_gesture_from(was) by { cases call }
     if call is :save | :forget_saved { has_touched_save = true }
   }
 
