@@ -92,3 +92,19 @@ test "neither commit nor cancel brings back a save that was forgotten" {
 
   expect clean_versions(pad).is_empty()
 }
+
+test "a second save in a gesture replaces the first" {
+  var pad = after_steps([])
+  pad.begin_gesture()
+  pad.perform(:write("a"))
+  pad.mark_saved()
+  pad.begin_gesture()
+  pad.perform(:write("b"))
+  pad.mark_saved()
+  pad.cancel_gesture()
+  expect pad.state() == "a" and not pad.is_clean()
+  pad.mark_saved()
+  pad.commit_gesture()
+  expect pad.undo_count() == 1 and pad.is_clean()
+  expect pad.undo() and pad.state() == "" and not pad.is_clean()
+}

@@ -173,3 +173,44 @@ test "a save lasts for just as long as its position is left" {
   pad.perform(:write("x"))
   expect not pad.is_clean()
 }
+
+test "a higher limit lets a run go on" {
+  var pad = after_writing(["wxyz"], in_letters(), 3)
+  pad.set_limit(10)
+  pad.perform(:write("a"))
+  expect pad.undo_count() == 1 and pad.size() == 5 and pad.next_undo() is some([:write("wxyza")])
+  expect pad.undo() and pad.state() == "" and pad.is_clean()
+}
+
+test "if only the redo step fits, it's kept with its save" {
+  var pad = after_steps(["abcde", "f"], in_letters())
+  pad.mark_saved()
+  pad.undo()
+  pad.set_limit(2)
+  expect pad.state() == "abcde" and not pad.is_clean()
+  expect pad.undo_count() == 0 and pad.redo_count() == 1 and pad.size() == 1
+  expect pad.redo() and pad.state() == "abcdef" and pad.is_clean()
+}
+
+test "a discarded redo step no longer counts against a new limit" {
+  var pad = after_steps(["ab", "cd", "efgh"], in_letters())
+  undo_times(edit pad, 2)
+  pad.redo()
+  pad.perform(:write("i"))
+  pad.undo()
+  pad.set_limit(3)
+  expect pad.state() == "abcd" and pad.undo_count() == 1 and pad.redo_count() == 1
+  expect pad.size() == 3
+  expect pad.undo() and pad.state() == "ab" and not pad.is_clean()
+  expect pad.redo() and pad.redo() and pad.state() == "abcdi"
+}
+
+test "a refused change of limit leaves a gesture's run open" {
+  var pad = after_steps([], in_letters(), 10)
+  pad.begin_gesture()
+  pad.perform(:write("ab"))
+  expect not pad.set_limit(1)
+  pad.perform(:write("c"))
+  pad.commit_gesture()
+  expect pad.limit() == 10 and pad.size() == 3 and pad.next_undo() is some([:write("abc")])
+}

@@ -90,3 +90,12 @@ test "the largest sizes don't overflow the total" {
   for _ in 0..200 { pad.perform(:write("a")) }
   expect pad.undo_count() == 1
 }
+
+test "a step that's too large can still be redone, until it's replaced" {
+  var pad = after_writing(["wxyz"], Rules { ..merging(), size_of: bytes_in }, 3)
+  pad.undo()
+  expect pad.redo_count() == 1 and pad.size() == 4 and pad.is_clean()
+  pad.perform(:write("a"))
+  expect pad.undo_count() == 1 and pad.redo_count() == 0 and pad.size() == 1
+  expect pad.undo() and pad.state() == "" and pad.is_clean()
+}

@@ -60,3 +60,26 @@ test "a call that changes nothing leaves the run open" {
   pad.perform(:write("b"))
   expect versions(pad) == ["", "ab"]
 }
+
+test "forgetting a save doesn't end a run" {
+  var pad = after_writing(["a"], merging())
+  pad.forget_saved()
+  pad.perform(:write("b"))
+  expect pad.undo_count() == 1
+  expect pad.undo() and pad.state() == "" and not pad.is_clean()
+}
+
+test "a group that keeps nothing leaves the run open, and a group's own commands never merge" {
+  var pad = after_writing(["a"], merging())
+  pad.group((edit outer) => {
+    outer.group((edit inner) => {
+      inner.perform(:write("x"))
+      inner.perform(:erase("q"))
+    }) catch _ {}
+  })
+
+  pad.perform(:write("b"))
+  expect pad.undo_count() == 1 and pad.next_undo() is some([:write("ab")])
+  pad.group((edit group) => for word in ["c", "d"] { group.perform(:write(word)) })
+  expect pad.undo_count() == 2 and pad.next_undo() is some([:write("c"), :write("d")])
+}
