@@ -2,6 +2,8 @@
 //
 // A History owns the state, and only changes it by commands, so the two can't get out of step.
 // Commands are plain data, and a Rules holds the functions that say what they do.
+//
+// This file has History's calls. Rules and Refused are in rules.stet, and Group is in group.stet.
 
 pub module
 
@@ -13,55 +15,13 @@ must only panic explicitly
 import ./gestures { Gestures }
 import ./timeline { Step, Timeline }
 
-// What a program's commands do. A Reason says why a command was refused.
-pub data Rules<State: Owned, Command: Owned, Reason: Owned + Copy = Text> {
-  // Carries out a command that `check` has accepted. Redo calls it again, so it has to give the
-  // same result each time.
-  apply: fn(edit State, Command),
-  // Puts back just what `apply` changed.
-  reverse: fn(edit State, Command),
-  // Returns why a new command can't be applied to this state, or none if it can. It's separate
-  // from `apply` so that a command can't fail with half of its work done.
-  check: fn(State, Command) -> Reason? = accept_all,
-  // Returns one command that does what these two do in turn, or none to keep them as two steps.
-  // The earlier one comes first.
-  merge: fn(Command, Command) -> Command? = merge_none,
-  // Measures one step's commands, in the same unit as the history's limit. By default every step
-  // counts as 1, so the limit is a number of steps.
-  size_of: fn([Command]) -> Size = count_as_one,
-}
-
-fn accept_all<State: Owned, Command: Owned, Reason: Owned + Copy>(
-  _state: State,
-  _command: Command,
-) -> Reason? {
-  none
-}
-
-fn merge_none<Command: Owned>(_earlier: Command, _later: Command) -> Command? { none }
-
-fn count_as_one<Command: Owned>(_commands: [Command]) -> Size { 1 }
-
-internal fn Rules.apply_all(self, edit state: State, commands: [Command]) {
-  for command in commands { @apply(edit state, command) }
-}
-
-internal fn Rules.reverse_all(self, edit state: State, commands: [Command]) {
-  for command in reverse commands { @reverse(edit state, command) }
-}
+part rules, group, proofs/history_terms
 
 // How large a history's steps may be in all. It can't be 0, since one step is always kept.
 pub type Limit = timeline.Limit
 
 // The largest Size, which is more than any memory holds.
 pub const no_limit: Limit = 1 << 56
-
-// The failure of a command that `check` refused.
-pub data Refused<Reason: Owned + Copy = Text> { reason: Reason }
-
-Refused<Reason: Owned + Copy + Shown> is Shown {
-  fn text(self) -> Text { "the command was refused: {@reason}" }
-}
 
 pub type History<State: Owned, Command: Owned, Reason: Owned + Copy = Text> {
   internal readonly rules: Rules<State, Command, Reason>,
@@ -120,8 +80,6 @@ pub fn History.state(self) -> read State {
   (@current else state_is_away()).value
 }
 
-fn state_is_away() -> never { panic("a History has its state between calls") }
-
 // Applies a command, and discards the redo steps. If it's refused, nothing changes. It becomes a
 // new step, unless it continues a run and `merge` joins it to the step before. While a gesture is
 // open, it becomes part of that instead, and the steps are left alone.
@@ -156,34 +114,31 @@ pub fn History.perform(edit self, take command: Command) fails Refused<Reason> {
   }
 }
 
-// A gesture isn't measured until it's committed, so the limit never keeps its commands apart.
-fn History.add_to_gesture(edit self, take command: Command) {
-  require @gestures.is_open()
+// Takes back the latest step. Returns false, and changes nothing, if there's none or a gesture is
+// open.
+pub fn History.undo(edit self) -> ignorable Bool {
+  claim result == ((old @timeline).position > 0 and not (old @gestures).is_open())
+  claim if result { @has_only_moved(old self, -1) } else { identical(self, old self) }
 
-  if @gestures.is_run_open
-      and @rules.merge(@gestures.commands[@gestures.commands.size - 1], command) is some(both) {
-    @gestures.extend_run(both)
-  } else {
-    @gestures.add(command)
-  }
+  if not @can_undo() { return false }
+  edit state = (@current else state_is_away()).value
+  @rules.reverse_all(edit state, @timeline.steps[@timeline.position - 1].commands)
+  @timeline.go_back()
+  true
 }
 
-// The open run's step with this command merged into it, if they may be merged.
-fn History.merged_step(self, command: Command) -> Step<Command>? {
-  require @timeline.is_run_open
+// Applies the step that was last undone. Returns false, and changes nothing, if there's none or a
+// gesture is open.
+pub fn History.redo(edit self) -> ignorable Bool {
+  claim result
+    == ((old @timeline).position < (old @timeline).steps.size and not (old @gestures).is_open())
+  claim if result { @has_only_moved(old self, 1) } else { identical(self, old self) }
 
-  some([earlier]) = @next_undo() else panic("a run's step has just one command")
-  step = @measured([try @rules.merge(earlier, command)])
-
-  // The newest step is never dropped, so a run that could outgrow the limit would have no bound.
-  if step.size <= @timeline.limit { step } else { none }
-}
-
-fn History.measured(self, take commands: List<Command>) -> Step<Command> {
-  // The limit can't see spare room, such as what a failed inner group's commands took up.
-  commands.shrink_to_fit()
-  size = @rules.size_of(commands)
-  Step { commands, size }
+  if not @can_redo() { return false }
+  edit state = (@current else state_is_away()).value
+  @rules.apply_all(edit state, @timeline.steps[@timeline.position].commands)
+  @timeline.go_forward()
+  true
 }
 
 // Keeps the next command from being merged with the last, as after a pause in typing or at the end
@@ -300,37 +255,47 @@ pub fn History.cancel_gesture(edit self) -> ignorable Bool {
 // How many gestures are open.
 pub fn History.gesture_depth(self) -> Size { @gestures.starts.size }
 
-// Takes back the latest step. Returns false, and changes nothing, if there's none or a gesture is
-// open.
-pub fn History.undo(edit self) -> ignorable Bool {
-  claim result == ((old @timeline).position > 0 and not (old @gestures).is_open())
-  claim if result { @has_only_moved(old self, -1) } else { identical(self, old self) }
+// Whether the history is at the position that was last saved. If that position's steps have been
+// discarded or dropped, or a gesture has made it unreachable, this is false until the next save.
+pub fn History.is_clean(self) -> Bool {
+  claim result
+    == (@timeline.saved == @timeline.position and @gestures.saved_count == @gestures.commands.size)
 
-  if not @can_undo() { return false }
-  edit state = (@current else state_is_away()).value
-  @rules.reverse_all(edit state, @timeline.steps[@timeline.position - 1].commands)
-  @timeline.go_back()
-  true
+  @timeline.is_clean() and @gestures.saved_count == @gestures.commands.size
 }
 
-// Applies the step that was last undone. Returns false, and changes nothing, if there's none or a
-// gesture is open.
-pub fn History.redo(edit self) -> ignorable Bool {
-  claim result
-    == ((old @timeline).position < (old @timeline).steps.size and not (old @gestures).is_open())
-  claim if result { @has_only_moved(old self, 1) } else { identical(self, old self) }
+// Records that the current state has been saved, even in the middle of a gesture.
+pub fn History.mark_saved(edit self) {
+  claim @is_clean() and @has_same_steps(old self) and not @is_run_open()
+  claim identical(@gestures.commands, (old @gestures).commands)
 
-  if not @can_redo() { return false }
-  edit state = (@current else state_is_away()).value
-  @rules.apply_all(edit state, @timeline.steps[@timeline.position].commands)
-  @timeline.go_forward()
-  true
+  @timeline.mark_saved()
+  @gestures.mark_saved()
+}
+
+// Records that no position matches what's saved, as when a document was recovered after a crash, or
+// its file has been deleted. The history is dirty until the next save.
+pub fn History.forget_saved(edit self) {
+  claim @timeline.saved is none and @has_same_steps(old self)
+  claim @timeline.is_run_open == (old @timeline).is_run_open and identical(@gestures, old @gestures)
+
+  @timeline.forget_saved()
 }
 
 pub fn History.undo_count(self) -> Size { @timeline.position }
 pub fn History.redo_count(self) -> Size { @timeline.steps.size - @timeline.position }
 pub fn History.can_undo(self) -> Bool { @undo_count() > 0 and not @gestures.is_open() }
 pub fn History.can_redo(self) -> Bool { @redo_count() > 0 and not @gestures.is_open() }
+
+// The commands that `undo` would take back, oldest first, as for a menu's "Undo Typing".
+pub fn History.next_undo(self) -> [Command]? {
+  (try @timeline.steps.get(@timeline.position - 1)).commands
+}
+
+// The commands that `redo` would apply, oldest first.
+pub fn History.next_redo(self) -> [Command]? {
+  (try @timeline.steps.get(@timeline.position)).commands
+}
 
 // The sum of the sizes of all the undo and redo steps.
 pub fn History.size(self) -> Int { @timeline.size }
@@ -375,144 +340,36 @@ pub fn History.set_limit(edit self, limit: Limit) -> ignorable Bool {
   true
 }
 
-// The commands that `undo` would take back, oldest first, as for a menu's "Undo Typing".
-pub fn History.next_undo(self) -> [Command]? {
-  (try @timeline.steps.get(@timeline.position - 1)).commands
-}
+// The rest is private.
 
-// The commands that `redo` would apply, oldest first.
-pub fn History.next_redo(self) -> [Command]? {
-  (try @timeline.steps.get(@timeline.position)).commands
-}
+fn state_is_away() -> never { panic("a History has its state between calls") }
 
-// Whether the history is at the position that was last saved. If that position's steps have been
-// discarded or dropped, or a gesture has made it unreachable, this is false until the next save.
-pub fn History.is_clean(self) -> Bool {
-  claim result
-    == (@timeline.saved == @timeline.position and @gestures.saved_count == @gestures.commands.size)
+// A gesture isn't measured until it's committed, so the limit never keeps its commands apart.
+fn History.add_to_gesture(edit self, take command: Command) {
+  require @gestures.is_open()
 
-  @timeline.is_clean() and @gestures.saved_count == @gestures.commands.size
-}
-
-// Records that the current state has been saved, even in the middle of a gesture.
-pub fn History.mark_saved(edit self) {
-  claim @is_clean() and @has_same_steps(old self) and not @is_run_open()
-  claim identical(@gestures.commands, (old @gestures).commands)
-
-  @timeline.mark_saved()
-  @gestures.mark_saved()
-}
-
-// Records that no position matches what's saved, as when a document was recovered after a crash, or
-// its file has been deleted. The history is dirty until the next save.
-pub fn History.forget_saved(edit self) {
-  claim @timeline.saved is none and @has_same_steps(old self)
-  claim @timeline.is_run_open == (old @timeline).is_run_open and identical(@gestures, old @gestures)
-
-  @timeline.forget_saved()
-}
-
-spec fn History.is_at_new_step(self) -> Bool {
-  0 < @timeline.position == @timeline.steps.size and not @is_clean()
-}
-
-spec fn History.is_run_open(self) -> Bool { @timeline.is_run_open or @gestures.is_run_open }
-
-// Whether the innermost gesture has unsaved commands, and all that came before it is as it was.
-spec fn History.has_added_to_gesture(self, was: History<State, Command, Reason>) -> Bool {
-  start = was.gestures.innermost_start()
-  identical(@timeline, was.timeline)
-    and @gestures.saved_count == was.gestures.saved_count
-    and max(start, @gestures.saved_count) < @gestures.commands.size
-    and identical(@gestures.commands[..start], was.gestures.commands[..start])
-}
-
-// Whether just the innermost gesture has been closed, and any run has ended.
-spec fn History.has_closed_one(self, was: History<State, Command, Reason>) -> Bool {
-  was.gestures.is_open()
-    and @gestures.starts == was.gestures.starts[..was.gestures.starts.size - 1]
-    and not @is_run_open()
-}
-
-// Whether the gestures hold the same commands, with any save at the same point among them.
-spec fn History.has_same_gestures(self, was: History<State, Command, Reason>) -> Bool {
-  identical(@gestures.commands, was.gestures.commands)
-    and @gestures.saved_count == was.gestures.saved_count
-}
-
-// Whether the marker, unless it's lost, stands for the same steps and the same commands after them.
-spec fn History.has_same_save(self, was: History<State, Command, Reason>) -> Bool {
-  identical(@timeline.saved_path, was.timeline.saved_path)
-    and (@timeline.saved is none
-      or identical(@gestures.saved_commands(), was.gestures.saved_commands()))
-}
-
-spec fn History.has_same_steps(self, was: History<State, Command, Reason>) -> Bool {
-  identical(@timeline.steps, was.timeline.steps) and @timeline.position == was.timeline.position
-}
-
-// Whether the position has moved this far and any run has ended, while the steps and the saved
-// marker are as they were.
-spec fn History.has_only_moved(self, was: History<State, Command, Reason>, distance: Int) -> Bool {
-  @timeline.position == was.timeline.position + distance
-    and identical(@timeline.steps, was.timeline.steps)
-    and @timeline.saved == was.timeline.saved
-    and not @is_run_open()
-}
-
-// A step that's still being made. A group's body gets this in place of the History, so it has no
-// way to undo, redo or save in the middle of a step.
-//
-// A body that overwrote its Group would change the state behind undo's back. So a Group is unique,
-// which rules out a copy, and it borrows from its History, which rules out a swap with another's.
-pub unique type Group<State: Owned, Command: Owned, Reason: Owned + Copy = Text> {
-  internal readonly rules: read Rules<State, Command, Reason>,
-  current: Box<State>,
-  // What the open groups have applied so far, oldest first.
-  internal readonly commands: List<Command> = [],
-  // Why the innermost open group is bound to fail, even if its body catches the failure.
-  internal readonly refusal: Reason? = none,
-}
-
-// Lends the state, with the group's commands so far applied to it.
-pub fn Group.state(self) -> read State { @current.value }
-
-// Applies a command as part of this group. Once one has been refused, so is every later one, for
-// the same reason.
-pub fn Group.perform(edit self, take command: Command) fails Refused<Reason> {
-  if @refusal is none { @refusal = @rules.check(@current.value, command) }
-  @fail_if_refused()
-  @rules.apply(edit @current.value, command)
-  @commands.push(command)
-}
-
-// Runs an inner group, whose commands become part of this one. If it fails, only its own commands
-// are reversed, so this group may catch the failure and try something else.
-pub fn Group.group<State: Owned, Command: Owned, Reason: Owned + Copy, E>(
-  edit self,
-  body: fn(edit Group<State, Command, Reason>) fails Refused<Reason> | E,
-) fails Refused<Reason> | E {
-  @fail_if_refused()
-  start = @commands.size
-  {
-    body(edit self)
-    @fail_if_refused()
-  } catch problem {
-    @roll_back_to(start)
-    fail problem
+  if @gestures.is_run_open
+      and @rules.merge(@gestures.commands[@gestures.commands.size - 1], command) is some(both) {
+    @gestures.extend_run(both)
+  } else {
+    @gestures.add(command)
   }
 }
 
-fn Group.fail_if_refused(self) fails Refused<Reason> {
-  if @refusal is some(reason) { fail Refused { reason } }
+// The open run's step with this command merged into it, if they may be merged.
+fn History.merged_step(self, command: Command) -> Step<Command>? {
+  require @timeline.is_run_open
+
+  some([earlier]) = @next_undo() else panic("a run's step has just one command")
+  step = @measured([try @rules.merge(earlier, command)])
+
+  // The newest step is never dropped, so a run that could outgrow the limit would have no bound.
+  if step.size <= @timeline.limit { step } else { none }
 }
 
-fn Group.roll_back_to(edit self, start: Size) {
-  if start > @commands.size {
-    panic("a group's body can't remove the commands before its own")
-  }
-
-  @rules.reverse_all(edit @current.value, @commands[start..])
-  @commands.truncate(start)
-  @refusal = none
+fn History.measured(self, take commands: List<Command>) -> Step<Command> {
+  // The limit can't see spare room, such as what a failed inner group's commands took up.
+  commands.shrink_to_fit()
+  size = @rules.size_of(commands)
+  Step { commands, size }
 }

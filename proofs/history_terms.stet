@@ -1,0 +1,51 @@
+// The terms that History's claims are written in. None of this is ever run.
+
+part of undo_history
+
+spec fn History.is_at_new_step(self) -> Bool {
+  0 < @timeline.position == @timeline.steps.size and not @is_clean()
+}
+
+spec fn History.is_run_open(self) -> Bool { @timeline.is_run_open or @gestures.is_run_open }
+
+// Whether the innermost gesture has unsaved commands, and all that came before it is as it was.
+spec fn History.has_added_to_gesture(self, was: History<State, Command, Reason>) -> Bool {
+  start = was.gestures.innermost_start()
+  identical(@timeline, was.timeline)
+    and @gestures.saved_count == was.gestures.saved_count
+    and max(start, @gestures.saved_count) < @gestures.commands.size
+    and identical(@gestures.commands[..start], was.gestures.commands[..start])
+}
+
+// Whether just the innermost gesture has been closed, and any run has ended.
+spec fn History.has_closed_one(self, was: History<State, Command, Reason>) -> Bool {
+  was.gestures.is_open()
+    and @gestures.starts == was.gestures.starts[..was.gestures.starts.size - 1]
+    and not @is_run_open()
+}
+
+// Whether the gestures hold the same commands, with any save at the same point among them.
+spec fn History.has_same_gestures(self, was: History<State, Command, Reason>) -> Bool {
+  identical(@gestures.commands, was.gestures.commands)
+    and @gestures.saved_count == was.gestures.saved_count
+}
+
+// Whether the marker, unless it's lost, stands for the same steps and the same commands after them.
+spec fn History.has_same_save(self, was: History<State, Command, Reason>) -> Bool {
+  identical(@timeline.saved_path, was.timeline.saved_path)
+    and (@timeline.saved is none
+      or identical(@gestures.saved_commands(), was.gestures.saved_commands()))
+}
+
+spec fn History.has_same_steps(self, was: History<State, Command, Reason>) -> Bool {
+  identical(@timeline.steps, was.timeline.steps) and @timeline.position == was.timeline.position
+}
+
+// Whether the position has moved this far and any run has ended, while the steps and the saved
+// marker are as they were.
+spec fn History.has_only_moved(self, was: History<State, Command, Reason>, distance: Int) -> Bool {
+  @timeline.position == was.timeline.position + distance
+    and identical(@timeline.steps, was.timeline.steps)
+    and @timeline.saved == was.timeline.saved
+    and not @is_run_open()
+}
