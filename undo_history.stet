@@ -77,7 +77,7 @@ pub fn History.new(
 pub fn History.state(self) -> read State {
   claim never panics
 
-  (@current else state_is_away()).value
+  state_in(@current)
 }
 
 // Applies a command, and discards the redo steps. If it's refused, nothing changes. It becomes a
@@ -103,8 +103,7 @@ pub fn History.perform(edit self, take command: Command) fails Refused<Reason> {
   }
 
   if @rules.check(@state(), command) is some(reason) { fail Refused { reason } }
-  edit state = (@current else state_is_away()).value
-  @rules.apply(edit state, command)
+  @rules.apply(edit state_in(edit @current), command)
   if @gestures.is_open() {
     @add_to_gesture(command)
   } else if @timeline.is_run_open and @merged_step(command) is some(step) {
@@ -121,8 +120,7 @@ pub fn History.undo(edit self) -> ignorable Bool {
   claim if result { @has_only_moved(old self, -1) } else { identical(self, old self) }
 
   if not @can_undo() { return false }
-  edit state = (@current else state_is_away()).value
-  @rules.reverse_all(edit state, @timeline.steps[@timeline.position - 1].commands)
+  @rules.reverse_all(edit state_in(edit @current), @timeline.steps[@timeline.position - 1].commands)
   @timeline.go_back()
   true
 }
@@ -135,8 +133,7 @@ pub fn History.redo(edit self) -> ignorable Bool {
   claim if result { @has_only_moved(old self, 1) } else { identical(self, old self) }
 
   if not @can_redo() { return false }
-  edit state = (@current else state_is_away()).value
-  @rules.apply_all(edit state, @timeline.steps[@timeline.position].commands)
+  @rules.apply_all(edit state_in(edit @current), @timeline.steps[@timeline.position].commands)
   @timeline.go_forward()
   true
 }
@@ -164,6 +161,8 @@ pub fn History.group<State: Owned, Command: Owned, Reason: Owned + Copy, E>(
       and if @gestures.is_open() { @has_added_to_gesture(old self) } else { @is_at_new_step() })
 
   // The timeline isn't touched until the group has succeeded, so only the state needs restoring.
+  // `Group.group` already does that for a body that fails or has caught a refusal. So the body runs
+  // as an inner group of an empty draft, and groups fail in the same way at every depth.
   var draft = Group { rules: @rules, current: @current.take() else state_is_away() }
   draft.group(body) catch problem {
     @current = some(take draft.current)
@@ -246,8 +245,7 @@ pub fn History.cancel_gesture(edit self) -> ignorable Bool {
 
   if not @gestures.is_open() { return false }
   saved_count = @gestures.saved_count
-  edit state = (@current else state_is_away()).value
-  @rules.reverse_all(edit state, @gestures.cancel())
+  @rules.reverse_all(edit state_in(edit @current), @gestures.cancel())
   if @gestures.commands.size < saved_count { @timeline.forget_saved() }
   true
 }
@@ -341,6 +339,11 @@ pub fn History.set_limit(edit self, limit: Limit) -> ignorable Bool {
 }
 
 // The rest is private.
+
+// This takes the field, and not the History, so that the rules can be read while it's edited.
+fn state_in<State: Owned>(current: Box<State>?) -> edit State {
+  (current else state_is_away()).value
+}
 
 fn state_is_away() -> never { panic("a History has its state between calls") }
 
