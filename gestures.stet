@@ -7,12 +7,10 @@ pub type Gestures<Command: Owned> {
   pub readonly commands: List<Command> = [],
   // How many of the commands came before each open gesture, from the outermost to the innermost.
   pub readonly starts: List<Size> = [],
-  // Whether the next command may be merged into the newest one.
-  pub readonly is_run_open: Bool = false,
   // How many of the commands came before the last save. The saved point is this far past the
   // timeline's marker.
   pub readonly saved_count: Size = 0,
-} where if is_run_open { commands.size > 0 }
+}
   // Every command is in the outermost gesture, and each gesture is inside those before it.
   claim if @starts.is_empty() { @commands.is_empty() } else { @starts[0] == 0 }
   claim every inner in 0..@starts.size {
@@ -20,44 +18,28 @@ pub type Gestures<Command: Owned> {
       and every outer in 0..inner { @starts[outer] <= @starts[inner] }
   }
   claim @saved_count <= @commands.size
-  // A run is only open on a command of the innermost gesture's own, and never on a saved one.
-  claim if @is_run_open {
-    @starts.last() is some(start) and max(start, @saved_count) < @commands.size
-  }
 
 pub fn Gestures.new() -> Gestures<Command> { Gestures {} }
 
 pub fn Gestures.is_open(self) -> Bool { not @starts.is_empty() }
 
-pub fn Gestures.begin(edit self) {
-  @end_run()
-  @starts.push(@commands.size)
-}
+pub fn Gestures.begin(edit self) { @starts.push(@commands.size) }
 
 pub fn Gestures.add(edit self, take command: Command) {
   require @is_open()
 
   @commands.push(command)
-  @is_run_open = true
 }
 
-// Replaces the newest command with one that also does the run's next.
-pub fn Gestures.extend_run(edit self, take command: Command) {
-  require @is_run_open
+pub fn Gestures.replace_newest(edit self, take command: Command) {
+  require @commands.size > 0
 
   @commands[@commands.size - 1] = command
-}
-
-pub fn Gestures.end_run(edit self) {
-  claim not @is_run_open
-
-  @is_run_open = false
 }
 
 pub fn Gestures.add_group(edit self, take commands: List<Command>) {
   require @is_open()
 
-  @end_run()
   @commands.append(commands)
 }
 
@@ -67,7 +49,6 @@ pub fn Gestures.commit(edit self) -> List<Command> {
   require @is_open()
 
   if @starts.size == 1 { return @close_outermost() }
-  @end_run()
   @starts.pop()
   []
 }
@@ -78,7 +59,6 @@ pub fn Gestures.cancel(edit self) -> List<Command> {
   claim never panics
 
   if @starts.size == 1 { return @close_outermost() }
-  @end_run()
   start = @starts.remove(@starts.size - 1)
   if start > @commands.size { panic("a gesture still has the commands from before it") }
   if @saved_count > start { @saved_count = 0 }
@@ -90,10 +70,7 @@ fn Gestures.close_outermost(edit self) -> List<Command> {
   replace(edit self, Gestures.new()).commands
 }
 
-pub fn Gestures.mark_saved(edit self) {
-  @end_run()
-  @saved_count = @commands.size
-}
+pub fn Gestures.mark_saved(edit self) { @saved_count = @commands.size }
 
 // The commands that the last save included.
 pub spec fn Gestures.saved_commands(self) -> [Command] { @commands[..@saved_count] }

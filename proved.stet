@@ -134,7 +134,7 @@ pub fn Session.group(edit self, body: Body) fails Refused<Reason> | GaveUp {
 
 // A run goes on if `merge` gives a command that's within the limit.
 spec fn Session.joins_run(self, command: Command) -> Bool {
-  @history.timeline.is_run_open
+  @history.is_run_open
     and @history.next_undo() is some([earlier])
     and @history.rules.merge(earlier, command) is some(both)
     and @history.rules.size_of([both]) <= @history.timeline.limit
@@ -192,7 +192,7 @@ pub fn Session.perform_in_gesture(edit self, command: Command) fails Refused<Rea
 
   // A run goes on if `merge` gives a command, whatever its size.
   claim if succeeds {
-    if was.gestures.is_run_open and was.rules.merge(had[had.size - 1], command) is some(both) {
+    if was.is_run_open and was.rules.merge(had[had.size - 1], command) is some(both) {
       @history.gestures.commands == had[..had.size - 1] + [both]
     } else {
       @history.gestures.commands == had + [command]
@@ -324,7 +324,7 @@ pub fn Session.forget_saved(edit self) {
 
 pub fn Session.end_run(edit self) {
   claim never panics
-  claim not @history.timeline.is_run_open and @has_moved(old self, 0)
+  claim not @history.is_run_open and @has_moved(old self, 0)
 
   @history.end_run()
 }

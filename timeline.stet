@@ -20,8 +20,6 @@ pub type Timeline<Command: Owned> {
   pub readonly position: Size = 0,
   // The position that was last saved, or none if it can't be reached any more.
   pub readonly saved: Size? = 0,
-  // Whether the next command may be merged into the newest step.
-  pub readonly is_run_open: Bool = false,
   // For proofs: the steps that the limit has dropped, and the path as it was at the last save.
   dropped: ProofOnly<List<Step<Command>>> = proof_only([]),
   pub readonly saved_path: ProofOnly<List<Step<Command>>> = proof_only([]),
@@ -30,8 +28,6 @@ pub type Timeline<Command: Owned> {
   claim @redo_size == @steps.items()[@position..].sum(step => step.size)
   // The marker is only ever on the very steps that were saved.
   claim if @saved is some(at) { at <= @steps.size and identical(@path_to(at), @saved_path) }
-  // A run is only open at the newest step, and never when that step has been saved.
-  claim if @is_run_open { 0 < @position == @steps.size and @saved != @position }
 
 pub fn Timeline.new(limit: Limit) -> Timeline<Command> { Timeline { limit } }
 
@@ -40,7 +36,7 @@ pub fn Timeline.new(limit: Limit) -> Timeline<Command> { Timeline { limit } }
 //
 // If this were `pub`, each caller's release would have to prove its `proved require` again, and
 // most of the claims with it. So would `extend_run`'s.
-internal fn Timeline.add(edit self, take step: Step<Command>, opens_run: Bool) {
+internal fn Timeline.add(edit self, take step: Step<Command>) {
   proved require @fits()
 
   spec wanted = (old @steps).items()[..old @position] + [old step]
@@ -48,7 +44,7 @@ internal fn Timeline.add(edit self, take step: Step<Command>, opens_run: Bool) {
   claim never panics
   claim 1 <= @steps.size <= wanted.size
     and identical(@steps.items(), wanted[wanted.size - @steps.size..])
-  claim @position == @steps.size and @is_run_open == opens_run and @limit == old @limit
+  claim @position == @steps.size and @limit == old @limit
   claim @fits()
 
   // No step is dropped that there was room for.
@@ -66,7 +62,6 @@ internal fn Timeline.add(edit self, take step: Step<Command>, opens_run: Bool) {
   @steps.push_back(step)
   @peak_count = max(@peak_count, @steps.size)
   @position += 1
-  @is_run_open = opens_run
   while @size > @limit and @position > 1 {
     decreases @position
     invariant @position == @steps.size and 1 <= @steps.size <= wanted.size
@@ -80,16 +75,13 @@ internal fn Timeline.add(edit self, take step: Step<Command>, opens_run: Bool) {
 
 // Replaces the newest step with one that also does the run's next command.
 internal fn Timeline.extend_run(edit self, take step: Step<Command>) {
-  require @is_run_open
   proved require @fits()
   claim never panics
 
   if @position == 0 { panic("a run has a step") }
   @go_back()
-  @add(step, opens_run: true)
+  @add(step)
 }
-
-pub fn Timeline.end_run(edit self) { @is_run_open = false }
 
 // Changes the limit, and drops steps until the rest fit or just one is left. First go the redo
 // steps that couldn't fit even with no undo steps, from the farthest, and then the oldest undo
@@ -179,7 +171,6 @@ pub fn Timeline.go_back(edit self) {
   require @position > 0
   claim never panics
 
-  @end_run()
   @position -= 1
   @redo_size = plus(@redo_size, @steps[@position].size)
 }
@@ -202,7 +193,6 @@ pub fn Timeline.is_clean(self) -> Bool {
 pub fn Timeline.mark_saved(edit self) {
   claim @is_clean() and identical(@saved_path, (old self).path_to(old @position))
 
-  @end_run()
   @saved_path = proof_only(@dropped + @steps.items()[..@position])
   @saved = @position
 }

@@ -31,11 +31,19 @@ pub type History<State: Owned, Command: Owned, Reason: Owned + Copy = Text> {
   internal readonly timeline: Timeline<Command>,
   // Their commands come after the timeline's position, and only join it when they're committed.
   internal readonly gestures: Gestures<Command>,
+  // Whether the next command may be merged into the last one, in a gesture or out of one.
+  internal readonly is_run_open: Bool,
 }
   claim @current is not none
   claim @timeline.fits()
-  claim if @timeline.is_run_open { @timeline.steps[@timeline.position - 1].commands.size == 1 }
-  claim not (@timeline.is_run_open and @gestures.is_open())
+  // In a gesture, a run is only open on an unsaved command of the innermost gesture's own.
+  claim if @is_run_open and @gestures.is_open() {
+    max(@gestures.innermost_start(), @gestures.saved_count) < @gestures.commands.size
+  }
+  // Outside one, it's only open on the newest step, which is one command and hasn't been saved.
+  claim if @is_run_open and not @gestures.is_open() {
+    @is_at_new_step() and @timeline.steps[@timeline.position - 1].commands.size == 1
+  }
   claim if @gestures.saved_count > 0 and @timeline.saved is some(at) { at == @timeline.position }
   // No step is added, discarded or dropped for as long as a gesture is open.
   claim every pub method {
@@ -70,6 +78,7 @@ pub fn History.new(
     current: some(Box.of(state)),
     timeline: Timeline.new(limit),
     gestures: Gestures.new(),
+    is_run_open: false,
   }
 }
 
@@ -88,9 +97,9 @@ pub fn History.perform(edit self, take command: Command) fails Refused<Reason> {
   claim if fails {
     identical(self, old self)
   } else if @gestures.is_open() {
-    @has_added_to_gesture(old self) and @gestures.is_run_open
+    @has_added_to_gesture(old self) and @is_run_open
   } else {
-    @is_at_new_step() and @timeline.is_run_open
+    @is_at_new_step() and @is_run_open
   }
 
   // The first command after a save is never merged into what was saved.
@@ -106,11 +115,13 @@ pub fn History.perform(edit self, take command: Command) fails Refused<Reason> {
   @rules.apply(edit state_in(edit @current), command)
   if @gestures.is_open() {
     @add_to_gesture(command)
-  } else if @timeline.is_run_open and @merged_step(command) is some(step) {
+  } else if @is_run_open and @merged_step(command) is some(step) {
     @timeline.extend_run(step)
   } else {
-    @timeline.add(@measured([command]), opens_run: true)
+    @timeline.add(@measured([command]))
   }
+
+  @is_run_open = true
 }
 
 // Takes back the latest step. Returns false, and changes nothing, if there's none or a gesture is
@@ -122,6 +133,7 @@ pub fn History.undo(edit self) -> ignorable Bool {
   if not @can_undo() { return false }
   @rules.reverse_all(edit state_in(edit @current), @timeline.steps[@timeline.position - 1].commands)
   @timeline.go_back()
+  @is_run_open = false
   true
 }
 
@@ -135,6 +147,7 @@ pub fn History.redo(edit self) -> ignorable Bool {
   if not @can_redo() { return false }
   @rules.apply_all(edit state_in(edit @current), @timeline.steps[@timeline.position].commands)
   @timeline.go_forward()
+  @is_run_open = false
   true
 }
 
@@ -143,8 +156,7 @@ pub fn History.redo(edit self) -> ignorable Bool {
 pub fn History.end_run(edit self) {
   claim @has_only_moved(old self, 0) and @has_same_gestures(old self)
 
-  @timeline.end_run()
-  @gestures.end_run()
+  @is_run_open = false
 }
 
 // Makes one step of the commands that `body` performs. If one is refused, or `body` fails, they're
@@ -155,9 +167,11 @@ pub fn History.group<State: Owned, Command: Owned, Reason: Owned + Copy, E>(
   body: fn(edit Group<State, Command, Reason>) fails Refused<Reason> | E,
 ) fails Refused<Reason> | E {
   // Which of these it is, and what happens to the state, is claimed in proved.stet.
-  claim (identical(@timeline, old @timeline) and identical(@gestures, old @gestures))
+  claim (identical(@timeline, old @timeline)
+      and identical(@gestures, old @gestures)
+      and @is_run_open == old @is_run_open)
     or (succeeds
-      and not @is_run_open()
+      and not @is_run_open
       and if @gestures.is_open() { @has_added_to_gesture(old self) } else { @is_at_new_step() })
 
   // The timeline isn't touched until the group has succeeded, so only the state needs restoring.
@@ -172,10 +186,11 @@ pub fn History.group<State: Owned, Command: Owned, Reason: Owned + Copy, E>(
   Group { current, commands, .. } = take draft
   @current = some(current)
   if commands.is_empty() { return }
+  @is_run_open = false
   if @gestures.is_open() {
     @gestures.add_group(commands)
   } else {
-    @timeline.add(@measured(commands), opens_run: false)
+    @timeline.add(@measured(commands))
   }
 }
 
@@ -185,7 +200,7 @@ pub fn History.begin_gesture(edit self) {
   claim @gestures.starts == (old @gestures).starts + [(old @gestures).commands.size]
   claim @has_only_moved(old self, 0) and @has_same_gestures(old self)
 
-  @timeline.end_run()
+  @is_run_open = false
   @gestures.begin()
 }
 
@@ -215,11 +230,12 @@ pub fn History.commit_gesture(edit self) -> ignorable Bool {
   }
 
   if not @gestures.is_open() { return false }
+  @is_run_open = false
   was_clean = @is_clean()
   has_save_inside = @gestures.saved_count > 0
   commands = @gestures.commit()
   if commands.is_empty() { return true }
-  @timeline.add(@measured(commands), opens_run: false)
+  @timeline.add(@measured(commands))
 
   // Undo and redo only stop at a step's ends, so a save in its middle can't be reached any more.
   if was_clean { @timeline.mark_saved() } else if has_save_inside { @timeline.forget_saved() }
@@ -244,6 +260,7 @@ pub fn History.cancel_gesture(edit self) -> ignorable Bool {
   }
 
   if not @gestures.is_open() { return false }
+  @is_run_open = false
   saved_count = @gestures.saved_count
   @rules.reverse_all(edit state_in(edit @current), @gestures.cancel())
   if @gestures.commands.size < saved_count { @timeline.forget_saved() }
@@ -264,9 +281,10 @@ pub fn History.is_clean(self) -> Bool {
 
 // Records that the current state has been saved, even in the middle of a gesture.
 pub fn History.mark_saved(edit self) {
-  claim @is_clean() and @has_same_steps(old self) and not @is_run_open()
+  claim @is_clean() and @has_same_steps(old self) and not @is_run_open
   claim identical(@gestures.commands, (old @gestures).commands)
 
+  @is_run_open = false
   @timeline.mark_saved()
   @gestures.mark_saved()
 }
@@ -275,7 +293,7 @@ pub fn History.mark_saved(edit self) {
 // its file has been deleted. The history is dirty until the next save.
 pub fn History.forget_saved(edit self) {
   claim @timeline.saved is none and @has_same_steps(old self)
-  claim @timeline.is_run_open == (old @timeline).is_run_open and identical(@gestures, old @gestures)
+  claim @is_run_open == old @is_run_open and identical(@gestures, old @gestures)
 
   @timeline.forget_saved()
 }
@@ -316,7 +334,7 @@ pub fn History.set_limit(edit self, limit: Limit) -> ignorable Bool {
 
   // It never costs the user their document, their save or their run, or a step while all still fit.
   claim identical(@state(), was.state()) and @is_clean() == was.is_clean()
-  claim @is_run_open() == was.is_run_open()
+  claim @is_run_open == was.is_run_open
   claim if was.size() <= limit {
     identical(@timeline.steps.items(), was.timeline.steps.items())
   }
@@ -351,9 +369,10 @@ fn state_is_away() -> never { panic("a History has its state between calls") }
 fn History.add_to_gesture(edit self, take command: Command) {
   require @gestures.is_open()
 
-  if @gestures.is_run_open
-      and @rules.merge(@gestures.commands[@gestures.commands.size - 1], command) is some(both) {
-    @gestures.extend_run(both)
+  if @is_run_open
+      and @gestures.commands.last() is some(earlier)
+      and @rules.merge(earlier, command) is some(both) {
+    @gestures.replace_newest(both)
   } else {
     @gestures.add(command)
   }
@@ -361,7 +380,7 @@ fn History.add_to_gesture(edit self, take command: Command) {
 
 // The open run's step with this command merged into it, if they may be merged.
 fn History.merged_step(self, command: Command) -> Step<Command>? {
-  require @timeline.is_run_open
+  require @is_run_open
 
   some([earlier]) = @next_undo() else panic("a run's step has just one command")
   step = @measured([try @rules.merge(earlier, command)])

@@ -6,8 +6,6 @@ spec fn History.is_at_new_step(self) -> Bool {
   0 < @timeline.position == @timeline.steps.size and not @is_clean()
 }
 
-spec fn History.is_run_open(self) -> Bool { @timeline.is_run_open or @gestures.is_run_open }
-
 // Whether the innermost gesture has unsaved commands, and all that came before it is as it was.
 spec fn History.has_added_to_gesture(self, was: History<State, Command, Reason>) -> Bool {
   start = was.gestures.innermost_start()
@@ -21,7 +19,7 @@ spec fn History.has_added_to_gesture(self, was: History<State, Command, Reason>)
 spec fn History.has_closed_one(self, was: History<State, Command, Reason>) -> Bool {
   was.gestures.is_open()
     and @gestures.starts == was.gestures.starts[..was.gestures.starts.size - 1]
-    and not @is_run_open()
+    and not @is_run_open
 }
 
 // Whether the gestures hold the same commands, with any save at the same point among them.
@@ -47,5 +45,5 @@ spec fn History.has_only_moved(self, was: History<State, Command, Reason>, dista
   @timeline.position == was.timeline.position + distance
     and identical(@timeline.steps, was.timeline.steps)
     and @timeline.saved == was.timeline.saved
-    and not @is_run_open()
+    and not @is_run_open
 }
