@@ -7,9 +7,6 @@ pub type Gestures<Command: Owned> {
   pub readonly commands: List<Command> = [],
   // How many of the commands came before each open gesture, from the outermost to the innermost.
   pub readonly starts: List<Size> = [],
-  // How many of the commands came before the last save. The saved point is this far past the
-  // timeline's marker.
-  pub readonly saved_count: Size = 0,
 }
   // Every command is in the outermost gesture, and each gesture is inside those before it.
   claim if @starts.is_empty() { @commands.is_empty() } else { @starts[0] == 0 }
@@ -17,7 +14,6 @@ pub type Gestures<Command: Owned> {
     @starts[inner] <= @commands.size
       and every outer in 0..inner { @starts[outer] <= @starts[inner] }
   }
-  claim @saved_count <= @commands.size
 
 pub fn Gestures.new() -> Gestures<Command> { Gestures {} }
 
@@ -61,7 +57,6 @@ pub fn Gestures.cancel(edit self) -> List<Command> {
   if @starts.size == 1 { return @close_outermost() }
   start = @starts.remove(@starts.size - 1)
   if start > @commands.size { panic("a gesture still has the commands from before it") }
-  if @saved_count > start { @saved_count = 0 }
   @commands.split_off(start)
 }
 
@@ -69,11 +64,6 @@ pub fn Gestures.cancel(edit self) -> List<Command> {
 fn Gestures.close_outermost(edit self) -> List<Command> {
   replace(edit self, Gestures.new()).commands
 }
-
-pub fn Gestures.mark_saved(edit self) { @saved_count = @commands.size }
-
-// The commands that the last save included.
-pub spec fn Gestures.saved_commands(self) -> [Command] { @commands[..@saved_count] }
 
 // How many of the commands are from before the innermost gesture.
 pub spec fn Gestures.innermost_start(self) -> Int { @starts.last() else 0 }

@@ -38,8 +38,10 @@ pub type Session {
     leads(@history.rules, @versions[at], step.commands, @versions[at + 1])
   }
   // The marker is only ever on the version that was saved.
-  claim if @history.timeline.saved is some(at) {
-    after(@history.rules, @versions[at], @history.gestures.saved_commands()) == @on_disk
+  claim if @history.timeline.saved is :at_position(at) { @versions[at] == @on_disk }
+  claim if @history.timeline.saved is :in_gesture(_) {
+    after(@history.rules, @versions[@history.timeline.position], @history.saved_gesture_commands())
+      == @on_disk
   }
   // The limit is on the sizes that `size_of` gives.
   claim every step in @history.timeline.steps.items() {
@@ -163,10 +165,10 @@ spec fn Session.drops_no_more_than_needed(self, was: AnyHistory, count: Int) -> 
 spec fn Session.keeps_marker(self, was: AnyHistory, count: Int) -> Bool {
   now = @history.timeline
   dropped = count - now.steps.size
-  if was.timeline.saved is some(at) and dropped <= at < count {
-    now.saved == at - dropped
+  if was.timeline.saved is :at_position(at) and dropped <= at < count {
+    now.saved is :at_position(moved) and moved == at - dropped
   } else {
-    now.saved is none
+    now.saved is :lost
   }
 }
 
@@ -210,7 +212,7 @@ pub fn Session.perform_in_gesture(edit self, command: Command) fails Refused<Rea
 
   // The earlier ones can still be reversed, and a save among them stands for the same commands.
   prove retraces(was.rules, base, earlier)
-  prove @history.gestures.saved_commands() == was.gestures.saved_commands()
+  prove @history.saved_gesture_commands() == was.saved_gesture_commands()
 }
 
 pub fn Session.group_in_gesture(edit self, body: Body) fails Refused<Reason> | GaveUp {
@@ -258,11 +260,13 @@ pub fn Session.commit_gesture(edit self) -> ignorable Bool {
   }
 
   // A save from before the gesture's first command fares as it would after a group.
-  claim if makes_step and was.gestures.saved_count == 0 { @keeps_marker(was, was.undo_count() + 1) }
+  claim if makes_step and was.timeline.saved is not :in_gesture(_) {
+    @keeps_marker(was, was.undo_count() + 1)
+  }
 
   // One that the step has run on past is lost.
-  claim if makes_step and was.gestures.saved_count > 0 and not was.is_clean() {
-    @history.timeline.saved is none
+  claim if makes_step and was.timeline.saved is :in_gesture(_) and not was.is_clean() {
+    @history.timeline.saved is :lost
   }
 
   spec wanted = @versions[..=was.undo_count()] + [was.state()]
@@ -468,7 +472,6 @@ spec fn Session.has_steps_of(self, was: Session) -> Bool {
 
 spec fn Session.has_marker_of(self, was: Session) -> Bool {
   @history.timeline.saved == was.history.timeline.saved
-    and @history.gestures.saved_count == was.history.gestures.saved_count
 }
 
 // A gesture that's cancelled costs nothing, whatever was done in it and however deep it is.

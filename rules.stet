@@ -39,6 +39,13 @@ internal fn Rules.reverse_all(self, edit state: State, commands: [Command]) {
   for command in reverse commands { @reverse(edit state, command) }
 }
 
+fn Rules.step_of(self, take commands: List<Command>) -> Step<Command> {
+  // The limit can't see spare room, such as what a failed inner group's commands took up.
+  commands.shrink_to_fit()
+  size = @size_of(commands)
+  Step { commands, size }
+}
+
 // The failure of a command that `check` refused.
 pub data Refused<Reason: Owned + Copy = Text> { reason: Reason }
 

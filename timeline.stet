@@ -1,6 +1,8 @@
 // The steps of a history, and its place among them. This module only keeps the books, and never
 // sees the state that the commands change.
 
+import ./marker { Marker }
+
 // What one undo takes back. Its commands are in the order that they were applied.
 pub data Step<Command: Owned> { commands: List<Command>, size: Size }
 
@@ -18,8 +20,8 @@ pub type Timeline<Command: Owned> {
   redo_size: Int = 0,
   // The steps before this position can be undone, and the rest can be redone.
   pub readonly position: Size = 0,
-  // The position that was last saved, or none if it can't be reached any more.
-  pub readonly saved: Size? = 0,
+  // The point that was last saved, which may be in a gesture that's still open.
+  pub readonly saved: Marker = :at_position(0),
   // For proofs: the steps that the limit has dropped, and the path as it was at the last save.
   dropped: ProofOnly<List<Step<Command>>> = proof_only([]),
   pub readonly saved_path: ProofOnly<List<Step<Command>>> = proof_only([]),
@@ -27,7 +29,7 @@ pub type Timeline<Command: Owned> {
   claim @size == @steps.items().sum(step => step.size)
   claim @redo_size == @steps.items()[@position..].sum(step => step.size)
   // The marker is only ever on the very steps that were saved.
-  claim if @saved is some(at) { at <= @steps.size and identical(@path_to(at), @saved_path) }
+  claim if @saved is :at_position(at) { at <= @steps.size and identical(@path_to(at), @saved_path) }
 
 pub fn Timeline.new(limit: Limit) -> Timeline<Command> { Timeline { limit } }
 
@@ -51,10 +53,14 @@ internal fn Timeline.add(edit self, take step: Step<Command>) {
   claim if wanted.get(wanted.size - @steps.size - 1) is some(lost) { @size + lost.size > @limit }
 
   // The marker stays on its position for as long as that can be reached.
-  claim if old @saved is some(at) and 0 < wanted.size - at <= @steps.size {
-    @saved == @steps.size - (wanted.size - at)
+  claim if old @saved is :at_position(at) {
+    if 0 < wanted.size - at <= @steps.size {
+      @saved is :at_position(now) and now == @steps.size - (wanted.size - at)
+    } else {
+      @saved is :lost
+    }
   } else {
-    @saved is none
+    @saved == old @saved
   }
 
   @discard_redo_steps()
@@ -71,6 +77,28 @@ internal fn Timeline.add(edit self, take step: Step<Command>) {
   }
 
   @free_spare_room()
+}
+
+// Adds the step that the outermost gesture has made.
+internal fn Timeline.add_gesture(edit self, take step: Step<Command>) {
+  proved require @fits()
+
+  spec was_saved_inside = @saved is :in_gesture(_)
+  gesture_count = step.commands.size
+  @add(step)
+  @saved = @saved.after_commit(gesture_count, step_end: @position)
+  @saved_path = proof_only(
+    if was_saved_inside and @saved is not :lost {
+      @dropped + @steps.items()[..@position]
+    } else {
+      @saved_path
+    }
+  )
+}
+
+// Tells the marker that a gesture has been cancelled.
+pub fn Timeline.follow_cancel(edit self, commands_left: Size) {
+  @saved = @saved.after_cancel(commands_left)
 }
 
 // Replaces the newest step with one that also does the run's next command.
@@ -135,7 +163,7 @@ fn Timeline.discard_redo_steps(edit self) {
   }
 
   @redo_size = 0
-  if @saved is some(at) and at > @position { @saved = none }
+  @saved = @saved.after_dropping_redo(@position)
 }
 
 // Positions count from the oldest step, so they all move down by one.
@@ -148,7 +176,7 @@ fn Timeline.drop_oldest(edit self) {
   oldest = @steps.pop_front() else panic("there's a step before the position")
   prove identical(@steps.items()[@position..], (old @steps).items()[old @position..])
   @size = plus(@size, -oldest.size)
-  @saved = if @saved is some(at) and at > 0 { at - 1 } else { none }
+  @saved = @saved.after_dropping_oldest()
   @dropped = proof_only(@dropped + [oldest])
 }
 
@@ -159,7 +187,7 @@ fn Timeline.drop_farthest_redo(edit self) {
   farthest = @steps.pop_back() else panic("there's a step after the position")
   @size = plus(@size, -farthest.size)
   @redo_size = plus(@redo_size, -farthest.size)
-  if @saved is some(at) and at > @steps.size { @saved = none }
+  @saved = @saved.after_dropping_redo(@steps.size)
 }
 
 // Only the claims show that a total of sizes can't overflow, so a plain `+` won't do for one.
@@ -183,21 +211,19 @@ pub fn Timeline.go_forward(edit self) {
   @position += 1
 }
 
-pub fn Timeline.is_clean(self) -> Bool {
-  // A clean history has had just the steps that it had when it was saved.
-  claim if result { identical(@path_to(@position), @saved_path) }
-
-  @saved == @position
+// Whether the save is just here, when the open gestures hold this many commands.
+pub fn Timeline.is_clean(self, gesture_count: Size) -> Bool {
+  @saved == Marker.at(@position, gesture_count)
 }
 
-pub fn Timeline.mark_saved(edit self) {
-  claim @is_clean() and identical(@saved_path, (old self).path_to(old @position))
+pub fn Timeline.mark_saved(edit self, gesture_count: Size) {
+  claim @is_clean(gesture_count) and identical(@saved_path, (old self).path_to(old @position))
 
   @saved_path = proof_only(@dropped + @steps.items()[..@position])
-  @saved = @position
+  @saved = Marker.at(@position, gesture_count)
 }
 
-pub fn Timeline.forget_saved(edit self) { @saved = none }
+pub fn Timeline.forget_saved(edit self) { @saved = :lost }
 
 // Whether the steps are within the limit, or else are a single step.
 pub spec fn Timeline.fits(self) -> Bool { @size <= @limit or @steps.size == 1 }
@@ -215,15 +241,19 @@ pub spec fn Timeline.is_cut_from(self, was: Timeline<Command>) -> Bool {
     and (end == was.steps.size or @redo_size + was.steps[end].size > @limit)
     and (start == 0 or @size + was.steps[start - 1].size > @limit)
     // The marker stays on its position for as long as that can be reached.
-    and (if was.saved is some(at) and start <= at <= end {
-      @saved == at - start
+    and (if was.saved is :at_position(at) {
+      if start <= at <= end {
+        @saved is :at_position(now) and now == at - start
+      } else {
+        @saved is :lost
+      }
     } else {
-      @saved is none
+      @saved == was.saved
     })
 }
 
 // Every step from the very first state to a position, including those that have been dropped.
-spec fn Timeline.path_to(self, position: Int) -> [Step<Command>] {
+pub spec fn Timeline.path_to(self, position: Int) -> [Step<Command>] {
   require 0 <= position <= @steps.size
 
   @dropped + @steps.items()[..position]

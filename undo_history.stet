@@ -38,13 +38,20 @@ pub type History<State: Owned, Command: Owned, Reason: Owned + Copy = Text> {
   claim @timeline.fits()
   // In a gesture, a run is only open on an unsaved command of the innermost gesture's own.
   claim if @is_run_open and @gestures.is_open() {
-    max(@gestures.innermost_start(), @gestures.saved_count) < @gestures.commands.size
+    @gestures.innermost_start() < @gestures.commands.size
+      and @timeline.saved != :in_gesture(@gestures.commands.size)
   }
   // Outside one, it's only open on the newest step, which is one command and hasn't been saved.
   claim if @is_run_open and not @gestures.is_open() {
-    @is_at_new_step() and @timeline.steps[@timeline.position - 1].commands.size == 1
+    0 < @timeline.position == @timeline.steps.size
+      and @timeline.steps[@timeline.position - 1].commands.size == 1
+      and @timeline.saved != :at_position(@timeline.position)
   }
-  claim if @gestures.saved_count > 0 and @timeline.saved is some(at) { at == @timeline.position }
+  // A save in a gesture is among its commands, and the steps before those are the ones it included.
+  claim if @timeline.saved is :in_gesture(count) {
+    0 < count <= @gestures.commands.size
+      and identical(@timeline.path_to(@timeline.position), @timeline.saved_path)
+  }
   // No step is added, discarded or dropped for as long as a gesture is open.
   claim every pub method {
     if @gestures.is_open() { @has_same_steps(old self) }
@@ -56,7 +63,7 @@ pub type History<State: Owned, Command: Owned, Reason: Owned + Copy = Text> {
   claim every pub method except [set_limit] { @timeline.limit == (old @timeline).limit }
   // Once the saved position can't be reached, only a save makes the history clean again.
   claim every pub method except [mark_saved] {
-    if (old @timeline).saved is none { @timeline.saved is none }
+    if (old @timeline).saved is :lost { @timeline.saved is :lost }
   }
   // The timeline is only clean on its saved path, and nothing but a save changes that path, or
   // the gesture's commands that follow it. A commit may turn those into a step, as it claims.
@@ -118,7 +125,7 @@ pub fn History.perform(edit self, take command: Command) fails Refused<Reason> {
   } else if @is_run_open and @merged_step(command) is some(step) {
     @timeline.extend_run(step)
   } else {
-    @timeline.add(@measured([command]))
+    @timeline.add(@rules.step_of([command]))
   }
 
   @is_run_open = true
@@ -154,7 +161,7 @@ pub fn History.redo(edit self) -> ignorable Bool {
 // Keeps the next command from being merged with the last, as after a pause in typing or at the end
 // of a stroke. An undo, a redo, a save, a group's step and each end of a gesture all end a run too.
 pub fn History.end_run(edit self) {
-  claim @has_only_moved(old self, 0) and @has_same_gestures(old self)
+  claim @has_only_moved(old self, 0) and identical(@gestures.commands, (old @gestures).commands)
 
   @is_run_open = false
 }
@@ -190,7 +197,7 @@ pub fn History.group<State: Owned, Command: Owned, Reason: Owned + Copy, E>(
   if @gestures.is_open() {
     @gestures.add_group(commands)
   } else {
-    @timeline.add(@measured(commands))
+    @timeline.add(@rules.step_of(commands))
   }
 }
 
@@ -198,7 +205,7 @@ pub fn History.group<State: Owned, Command: Owned, Reason: Owned + Copy, E>(
 // state as ever, but the steps are left alone until the outermost gesture is committed.
 pub fn History.begin_gesture(edit self) {
   claim @gestures.starts == (old @gestures).starts + [(old @gestures).commands.size]
-  claim @has_only_moved(old self, 0) and @has_same_gestures(old self)
+  claim @has_only_moved(old self, 0) and identical(@gestures.commands, (old @gestures).commands)
 
   @is_run_open = false
   @gestures.begin()
@@ -216,7 +223,9 @@ pub fn History.commit_gesture(edit self) -> ignorable Bool {
     0 < @timeline.position == @timeline.steps.size
       and identical(@timeline.steps[@timeline.position - 1].commands, was.gestures.commands)
   } else {
-    @has_same_steps(was) and @timeline.saved == was.timeline.saved and @has_same_gestures(was)
+    @has_same_steps(was)
+      and @timeline.saved == was.timeline.saved
+      and identical(@gestures.commands, was.gestures.commands)
   }
 
   // A save at the new step's end now includes that step, and one in its middle is lost.
@@ -231,14 +240,8 @@ pub fn History.commit_gesture(edit self) -> ignorable Bool {
 
   if not @gestures.is_open() { return false }
   @is_run_open = false
-  was_clean = @is_clean()
-  has_save_inside = @gestures.saved_count > 0
   commands = @gestures.commit()
-  if commands.is_empty() { return true }
-  @timeline.add(@measured(commands))
-
-  // Undo and redo only stop at a step's ends, so a save in its middle can't be reached any more.
-  if was_clean { @timeline.mark_saved() } else if has_save_inside { @timeline.forget_saved() }
+  if not commands.is_empty() { @timeline.add_gesture(@rules.step_of(commands)) }
   true
 }
 
@@ -253,17 +256,16 @@ pub fn History.cancel_gesture(edit self) -> ignorable Bool {
   claim identical(@gestures.commands, was.gestures.commands[..start])
 
   // The save is lost exactly when a command from before it is cancelled.
-  claim if start < was.gestures.saved_count {
-    @timeline.saved is none
+  claim if was.timeline.saved is :in_gesture(count) and start < count {
+    @timeline.saved is :lost
   } else {
-    @timeline.saved == was.timeline.saved and @gestures.saved_count == was.gestures.saved_count
+    @timeline.saved == was.timeline.saved
   }
 
   if not @gestures.is_open() { return false }
   @is_run_open = false
-  saved_count = @gestures.saved_count
   @rules.reverse_all(edit state_in(edit @current), @gestures.cancel())
-  if @gestures.commands.size < saved_count { @timeline.forget_saved() }
+  @timeline.follow_cancel(commands_left: @gestures.commands.size)
   true
 }
 
@@ -273,10 +275,18 @@ pub fn History.gesture_depth(self) -> Size { @gestures.starts.size }
 // Whether the history is at the position that was last saved. If that position's steps have been
 // discarded or dropped, or a gesture has made it unreachable, this is false until the next save.
 pub fn History.is_clean(self) -> Bool {
-  claim result
-    == (@timeline.saved == @timeline.position and @gestures.saved_count == @gestures.commands.size)
+  claim result == match @timeline.saved {
+    :at_position(at) => at == @timeline.position and @gestures.commands.is_empty()
+    :in_gesture(count) => count == @gestures.commands.size
+    :lost => false
+  }
 
-  @timeline.is_clean() and @gestures.saved_count == @gestures.commands.size
+  // A clean history has had just the steps that it had when it was saved.
+  claim if result {
+    identical(@timeline.path_to(@timeline.position), @timeline.saved_path)
+  }
+
+  @timeline.is_clean(@gestures.commands.size)
 }
 
 // Records that the current state has been saved, even in the middle of a gesture.
@@ -285,14 +295,13 @@ pub fn History.mark_saved(edit self) {
   claim identical(@gestures.commands, (old @gestures).commands)
 
   @is_run_open = false
-  @timeline.mark_saved()
-  @gestures.mark_saved()
+  @timeline.mark_saved(@gestures.commands.size)
 }
 
 // Records that no position matches what's saved, as when a document was recovered after a crash, or
 // its file has been deleted. The history is dirty until the next save.
 pub fn History.forget_saved(edit self) {
-  claim @timeline.saved is none and @has_same_steps(old self)
+  claim @timeline.saved is :lost and @has_same_steps(old self)
   claim @is_run_open == old @is_run_open and identical(@gestures, old @gestures)
 
   @timeline.forget_saved()
@@ -383,15 +392,8 @@ fn History.merged_step(self, command: Command) -> Step<Command>? {
   require @is_run_open
 
   some([earlier]) = @next_undo() else panic("a run's step has just one command")
-  step = @measured([try @rules.merge(earlier, command)])
+  step = @rules.step_of([try @rules.merge(earlier, command)])
 
   // The newest step is never dropped, so a run that could outgrow the limit would have no bound.
   if step.size <= @timeline.limit { step } else { none }
-}
-
-fn History.measured(self, take commands: List<Command>) -> Step<Command> {
-  // The limit can't see spare room, such as what a failed inner group's commands took up.
-  commands.shrink_to_fit()
-  size = @rules.size_of(commands)
-  Step { commands, size }
 }

@@ -10,8 +10,7 @@ spec fn History.is_at_new_step(self) -> Bool {
 spec fn History.has_added_to_gesture(self, was: History<State, Command, Reason>) -> Bool {
   start = was.gestures.innermost_start()
   identical(@timeline, was.timeline)
-    and @gestures.saved_count == was.gestures.saved_count
-    and max(start, @gestures.saved_count) < @gestures.commands.size
+    and max(start, @saved_gesture_commands().size) < @gestures.commands.size
     and identical(@gestures.commands[..start], was.gestures.commands[..start])
 }
 
@@ -22,17 +21,16 @@ spec fn History.has_closed_one(self, was: History<State, Command, Reason>) -> Bo
     and not @is_run_open
 }
 
-// Whether the gestures hold the same commands, with any save at the same point among them.
-spec fn History.has_same_gestures(self, was: History<State, Command, Reason>) -> Bool {
-  identical(@gestures.commands, was.gestures.commands)
-    and @gestures.saved_count == was.gestures.saved_count
-}
-
 // Whether the marker, unless it's lost, stands for the same steps and the same commands after them.
 spec fn History.has_same_save(self, was: History<State, Command, Reason>) -> Bool {
   identical(@timeline.saved_path, was.timeline.saved_path)
-    and (@timeline.saved is none
-      or identical(@gestures.saved_commands(), was.gestures.saved_commands()))
+    and (@timeline.saved is :lost
+      or identical(@saved_gesture_commands(), was.saved_gesture_commands()))
+}
+
+// Those of the open gestures' commands that the last save included.
+internal spec fn History.saved_gesture_commands(self) -> [Command] {
+  @gestures.commands[..if @timeline.saved is :in_gesture(count) { count } else { 0 }]
 }
 
 spec fn History.has_same_steps(self, was: History<State, Command, Reason>) -> Bool {
