@@ -34,6 +34,7 @@ pub fn Marker.after_dropping_oldest(self) -> Marker {
   if at > 0 { :at_position(at - 1) } else { :lost }
 }
 
+// Redo steps have been dropped. The save is lost if it came after one of them.
 pub fn Marker.after_dropping_redo(self, steps_left: Size) -> Marker {
   if self is :at_position(at) and at > steps_left { :lost } else { self }
 }

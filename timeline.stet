@@ -1,6 +1,7 @@
 // The steps of a history, and its place among them. This module only keeps the books, and never
 // sees the state that the commands change.
 
+import hint
 import ./marker { Marker }
 
 // What one undo takes back. Its commands are in the order that they were applied.
@@ -34,10 +35,10 @@ pub type Timeline<Command: Owned> {
 pub fn Timeline.new(limit: Limit) -> Timeline<Command> { Timeline { limit } }
 
 // Adds a step at the current position, in place of any that could have been redone. Then drops
-// the oldest steps until the rest fit, though never the new one.
+// the oldest steps until the rest fit, or just the new one is left.
 //
 // If this were `pub`, each caller's release would have to prove its `proved require` again, and
-// most of the claims with it. So would `extend_run`'s.
+// most of the claims with it. The same goes for the next two.
 internal fn Timeline.add(edit self, take step: Step<Command>) {
   proved require @fits()
 
@@ -63,20 +64,12 @@ internal fn Timeline.add(edit self, take step: Step<Command>) {
     @saved == old @saved
   }
 
-  @discard_redo_steps()
+  if @position < @steps.size { @drop_steps_after(@position) }
   @size = plus(@size, step.size)
   @steps.push_back(step)
   @peak_count = max(@peak_count, @steps.size)
   @position += 1
-  while @size > @limit and @position > 1 {
-    decreases @position
-    invariant @position == @steps.size and 1 <= @steps.size <= wanted.size
-    invariant identical(@steps.items(), wanted[wanted.size - @steps.size..])
-
-    @drop_oldest()
-  }
-
-  @free_spare_room()
+  @drop_oldest_to_fit()
 }
 
 // Adds the step that the outermost gesture has made.
@@ -96,19 +89,17 @@ internal fn Timeline.add_gesture(edit self, take step: Step<Command>) {
   )
 }
 
-// Tells the marker that a gesture has been cancelled.
-pub fn Timeline.follow_cancel(edit self, commands_left: Size) {
-  @saved = @saved.after_cancel(commands_left)
-}
-
-// Replaces the newest step with one that also does the run's next command.
-internal fn Timeline.extend_run(edit self, take step: Step<Command>) {
-  proved require @fits()
+// Puts this step in the newest one's place, as when a run goes on. If it's larger, the oldest steps
+// may have to go.
+internal fn Timeline.replace_newest(edit self, take step: Step<Command>) {
+  proved require @fits() and @position == @steps.size > 0 and @saved != :at_position(@position)
   claim never panics
 
-  if @position == 0 { panic("a run has a step") }
-  @go_back()
-  @add(step)
+  hint.no_inline()  // Inlined, it slows the calls of `perform` that don't come here.
+  edit newest = @steps.last() else panic("a run has a step")
+  @size = plus(@size, step.size - newest.size)
+  newest = step
+  @drop_oldest_to_fit()
 }
 
 // Changes the limit, and drops steps until the rest fit or just one is left. First go the redo
@@ -128,17 +119,52 @@ pub fn Timeline.set_limit(edit self, limit: Limit) {
     decreases @steps.size
     invariant @position == was.position and @is_cut_from(was)
 
-    @drop_farthest_redo()
+    @drop_steps_after(@steps.size - 1)
   }
+
+  @drop_oldest_to_fit()
+}
+
+// Drops the oldest undo steps until the rest fit, but always keeps one step. So a new step is never
+// dropped, while a lower limit may leave only redo steps. Each call that can lose steps ends here.
+inline fn Timeline.drop_oldest_to_fit(edit self) {
+  spec was = old self
 
   while @size > @limit and @position > 0 and @steps.size > 1 {
     decreases @position
-    invariant @is_cut_from(was)
+    invariant @is_cut_from(was) and @redo_count() == was.redo_count()
 
     @drop_oldest()
   }
 
   @free_spare_room()
+}
+
+// This and `drop_steps_after` are the only ways to lose steps, one for each end.
+fn Timeline.drop_oldest(edit self) {
+  require @position > 0, @steps.size > 1
+  claim @position == old @position - 1
+  claim identical(@steps.items(), (old @steps).items()[1..])
+
+  @position -= 1
+  oldest = @steps.pop_front() else panic("there's a step before the position")
+  prove identical(@steps.items()[@position..], (old @steps).items()[old @position..])
+  @size = plus(@size, -oldest.size)
+  @saved = @saved.after_dropping_oldest()
+  @dropped = proof_only(@dropped + [oldest])
+}
+
+// Drops redo steps, so that the last step ends at this position.
+fn Timeline.drop_steps_after(edit self, end: Size) {
+  require @position <= end <= @steps.size
+  claim @size <= old @size
+  claim identical(@steps.items(), (old @steps).items()[..end])
+
+  var change = 0
+  while @steps.size > end and @steps.pop_back() is some(step) { change = plus(change, -step.size) }
+  @size = plus(@size, change)
+  @redo_size = plus(@redo_size, change)
+  @saved = @saved.after_dropping_redo(end)
 }
 
 // Room for this many steps isn't worth freeing. A short history would allocate it again at each
@@ -154,46 +180,12 @@ fn Timeline.free_spare_room(edit self) {
   }
 }
 
-fn Timeline.discard_redo_steps(edit self) {
-  claim @size <= old @size
-  claim identical(@steps.items(), (old @steps).items()[..@position])
-
-  while @steps.size > @position and @steps.pop_back() is some(step) {
-    @size = plus(@size, -step.size)
-  }
-
-  @redo_size = 0
-  @saved = @saved.after_dropping_redo(@position)
-}
-
-// Positions count from the oldest step, so they all move down by one.
-fn Timeline.drop_oldest(edit self) {
-  require @position > 0, @steps.size > 1
-  claim @position == old @position - 1
-  claim identical(@steps.items(), (old @steps).items()[1..])
-
-  @position -= 1
-  oldest = @steps.pop_front() else panic("there's a step before the position")
-  prove identical(@steps.items()[@position..], (old @steps).items()[old @position..])
-  @size = plus(@size, -oldest.size)
-  @saved = @saved.after_dropping_oldest()
-  @dropped = proof_only(@dropped + [oldest])
-}
-
-fn Timeline.drop_farthest_redo(edit self) {
-  require @position < @steps.size
-  claim @steps.size == old @steps.size - 1
-
-  farthest = @steps.pop_back() else panic("there's a step after the position")
-  @size = plus(@size, -farthest.size)
-  @redo_size = plus(@redo_size, -farthest.size)
-  @saved = @saved.after_dropping_redo(@steps.size)
-}
-
 // Only the claims show that a total of sizes can't overflow, so a plain `+` won't do for one.
 fn plus(total: Int, change: Int) -> Int {
   total.checked_add(change) else panic("the steps' sizes add up to an Int")
 }
+
+pub fn Timeline.redo_count(self) -> Size { @steps.size - @position }
 
 pub fn Timeline.go_back(edit self) {
   require @position > 0
@@ -224,6 +216,11 @@ pub fn Timeline.mark_saved(edit self, gesture_count: Size) {
 }
 
 pub fn Timeline.forget_saved(edit self) { @saved = :lost }
+
+// Tells the marker that a gesture has been cancelled.
+pub fn Timeline.follow_cancel(edit self, commands_left: Size) {
+  @saved = @saved.after_cancel(commands_left)
+}
 
 // Whether the steps are within the limit, or else are a single step.
 pub spec fn Timeline.fits(self) -> Bool { @size <= @limit or @steps.size == 1 }

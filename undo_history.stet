@@ -123,7 +123,7 @@ pub fn History.perform(edit self, take command: Command) fails Refused<Reason> {
   if @gestures.is_open() {
     @add_to_gesture(command)
   } else if @is_run_open and @merged_step(command) is some(step) {
-    @timeline.extend_run(step)
+    @timeline.replace_newest(step)
   } else {
     @timeline.add(@rules.step_of([command]))
   }
@@ -308,7 +308,7 @@ pub fn History.forget_saved(edit self) {
 }
 
 pub fn History.undo_count(self) -> Size { @timeline.position }
-pub fn History.redo_count(self) -> Size { @timeline.steps.size - @timeline.position }
+pub fn History.redo_count(self) -> Size { @timeline.redo_count() }
 pub fn History.can_undo(self) -> Bool { @undo_count() > 0 and not @gestures.is_open() }
 pub fn History.can_redo(self) -> Bool { @redo_count() > 0 and not @gestures.is_open() }
 
