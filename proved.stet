@@ -189,7 +189,7 @@ pub fn Session.perform_in_gesture(edit self, command: Command) fails Refused<Rea
   claim if fails {
     identical(self, old self)
   } else {
-    @history.state() == applied(was.rules, was.state(), command) and @has_moved(old self, 0)
+    @history.state() == applied(was.rules, was.state(), command) and @is_at_same_version(old self)
   }
 
   // A run goes on if `merge` gives a command, whatever its size.
@@ -229,7 +229,7 @@ pub fn Session.group_in_gesture(edit self, body: Body) fails Refused<Reason> | G
     @history.gestures.commands == was.gestures.commands + commands
       and @history.state() == after(was.rules, was.state(), commands)
       and not @history.is_clean()
-      and @has_moved(old self, 0)
+      and @is_at_same_version(old self)
   } else {
     identical(self, old self)
   }
@@ -241,7 +241,7 @@ pub fn Session.group_in_gesture(edit self, body: Body) fails Refused<Reason> | G
 
 pub fn Session.begin_gesture(edit self) {
   claim never panics
-  claim @history.state() == (old @history).state() and @has_moved(old self, 0)
+  claim @history.state() == (old @history).state() and @is_at_same_version(old self)
 
   @history.begin_gesture()
 }
@@ -256,7 +256,7 @@ pub fn Session.commit_gesture(edit self) -> ignorable Bool {
     @is_at_end_of((old @versions)[..=was.undo_count()] + [was.state()])
       and @drops_no_more_than_needed(was, was.undo_count() + 1)
   } else {
-    @has_moved(old self, 0)
+    @is_at_same_version(old self)
   }
 
   // A save from before the gesture's first command fares as it would after a group.
@@ -284,7 +284,7 @@ pub fn Session.cancel_gesture(edit self) -> ignorable Bool {
   spec start = was.gestures.innermost_start()
 
   claim never panics
-  claim @has_moved(old self, 0)
+  claim @is_at_same_version(old self)
 
   proof retraces_to(was.rules, @versions[was.undo_count()], was.gestures.commands, start)
   @history.cancel_gesture()
@@ -292,14 +292,16 @@ pub fn Session.cancel_gesture(edit self) -> ignorable Bool {
 
 pub fn Session.undo(edit self) -> ignorable Bool {
   claim never panics
-  claim result == (old @history).can_undo() and @has_moved(old self, if result { -1 } else { 0 })
+  claim result == (old @history).can_undo() and @versions == old @versions
+  claim @history.undo_count() == (old @history).undo_count() - if result { 1 } else { 0 }
 
   @history.undo()
 }
 
 pub fn Session.redo(edit self) -> ignorable Bool {
   claim never panics
-  claim result == (old @history).can_redo() and @has_moved(old self, if result { 1 } else { 0 })
+  claim result == (old @history).can_redo() and @versions == old @versions
+  claim @history.undo_count() == (old @history).undo_count() + if result { 1 } else { 0 }
 
   @history.redo()
 }
@@ -313,7 +315,7 @@ pub fn Session.is_clean(self) -> Bool {
 
 pub fn Session.save(edit self) {
   claim never panics
-  claim @history.is_clean() and @on_disk == (old @history).state() and @has_moved(old self, 0)
+  claim @history.is_clean() and @on_disk == (old @history).state() and @is_at_same_version(old self)
 
   @on_disk = @history.state()
   @history.mark_saved()
@@ -321,14 +323,14 @@ pub fn Session.save(edit self) {
 
 pub fn Session.forget_saved(edit self) {
   claim never panics
-  claim not @history.is_clean() and @has_moved(old self, 0)
+  claim not @history.is_clean() and @is_at_same_version(old self)
 
   @history.forget_saved()
 }
 
 pub fn Session.end_run(edit self) {
   claim never panics
-  claim not @history.is_run_open and @has_moved(old self, 0)
+  claim not @history.is_run_open and @is_at_same_version(old self)
 
   @history.end_run()
 }
@@ -355,10 +357,9 @@ spec fn around(versions: [State], position: Int, history: AnyHistory) -> [State]
   versions[position - history.undo_count()..=position + history.redo_count()]
 }
 
-// Whether the user has moved this far among the same versions.
-spec fn Session.has_moved(self, was: Session, distance: Int) -> Bool {
-  @versions == was.versions
-    and @history.timeline.position == was.history.timeline.position + distance
+// Whether the user has the same versions, and is at the same one of them.
+spec fn Session.is_at_same_version(self, was: Session) -> Bool {
+  @versions == was.versions and @history.undo_count() == was.history.undo_count()
 }
 
 // The rest are a user's promises, in terms of the state alone. Each holds at any point in a
@@ -423,13 +424,15 @@ pub type Call =
 fn Session.work_in_gesture(edit self, calls: [Call]) -> Bool {
   spec was = old self
 
-  claim @is_in_gesture_from(was) and (result or @has_marker_of(was))
+  claim @is_in_gesture_from(was)
+    and (result or @history.timeline.saved == was.history.timeline.saved)
 
   depth = @history.gesture_depth()
   var has_touched_save = false
   @begin_gesture()
   for call in calls {
-    invariant @is_in_gesture_from(was) and (has_touched_save or @has_marker_of(was))
+    invariant @is_in_gesture_from(was)
+      and (has_touched_save or @history.timeline.saved == was.history.timeline.saved)
 
     is_in_inner = @history.gesture_depth() - 1 > depth
     match call {
@@ -463,15 +466,8 @@ spec fn Session.is_in_gesture_from(self, was: Session) -> Bool {
     and now.starts[then.starts.size] == then.commands.size
     and then.commands.is_prefix_of(now.commands)
     and identical(@history.rules, was.history.rules)
-    and @has_steps_of(was)
-}
-
-spec fn Session.has_steps_of(self, was: Session) -> Bool {
-  identical(@history.timeline.steps, was.history.timeline.steps) and @has_moved(was, 0)
-}
-
-spec fn Session.has_marker_of(self, was: Session) -> Bool {
-  @history.timeline.saved == was.history.timeline.saved
+    and @history.has_same_steps(was.history)
+    and @is_at_same_version(was)
 }
 
 // A gesture that's cancelled costs nothing, whatever was done in it and however deep it is.
@@ -489,8 +485,9 @@ pub fn gesture_then_cancel(edit session: Session, calls: [Call]) -> ProofOnly<Bo
     session.history.state() == was.history.state()
       and session.history.gestures.starts == was.history.gestures.starts
       and session.history.gestures.commands == was.history.gestures.commands
-      and session.has_steps_of(was)
-      and (has_touched_save or session.has_marker_of(was))
+      and session.history.has_same_steps(was.history)
+      and session.is_at_same_version(was)
+      and (has_touched_save or session.history.timeline.saved == was.history.timeline.saved)
   )
 }
 

@@ -67,7 +67,7 @@ pub type History<State: Owned, Command: Owned, Reason: Owned + Copy = Text> {
   }
   // The timeline is only clean on its saved path, and nothing but a save changes that path, or
   // the gesture's commands that follow it. A commit may turn those into a step, as it claims.
-  claim every pub method except [mark_saved, commit_gesture] { @has_same_save(old self) }
+  claim every pub method except [mark_saved, commit_gesture] { @marks_same_work(old self) }
 
 // Starts a history that has nothing to undo, and is clean. Whenever its steps' sizes add up to more
 // than the limit, it drops the oldest. A step that's over the limit by itself is kept, alone.
@@ -135,7 +135,7 @@ pub fn History.perform(edit self, take command: Command) fails Refused<Reason> {
 // open.
 pub fn History.undo(edit self) -> ignorable Bool {
   claim result == ((old @timeline).position > 0 and not (old @gestures).is_open())
-  claim if result { @has_only_moved(old self, -1) } else { identical(self, old self) }
+  claim if result { @has_stepped(old self, -1) } else { identical(self, old self) }
 
   if not @can_undo() { return false }
   @rules.reverse_all(edit state_in(edit @current), @timeline.steps[@timeline.position - 1].commands)
@@ -149,7 +149,7 @@ pub fn History.undo(edit self) -> ignorable Bool {
 pub fn History.redo(edit self) -> ignorable Bool {
   claim result
     == ((old @timeline).position < (old @timeline).steps.size and not (old @gestures).is_open())
-  claim if result { @has_only_moved(old self, 1) } else { identical(self, old self) }
+  claim if result { @has_stepped(old self, 1) } else { identical(self, old self) }
 
   if not @can_redo() { return false }
   @rules.apply_all(edit state_in(edit @current), @timeline.steps[@timeline.position].commands)
@@ -161,7 +161,7 @@ pub fn History.redo(edit self) -> ignorable Bool {
 // Keeps the next command from being merged with the last, as after a pause in typing or at the end
 // of a stroke. An undo, a redo, a save, a group's step and each end of a gesture all end a run too.
 pub fn History.end_run(edit self) {
-  claim @has_only_moved(old self, 0) and identical(@gestures.commands, (old @gestures).commands)
+  claim @has_only_ended_run(old self)
 
   @is_run_open = false
 }
@@ -205,7 +205,7 @@ pub fn History.group<State: Owned, Command: Owned, Reason: Owned + Copy, E>(
 // state as ever, but the steps are left alone until the outermost gesture is committed.
 pub fn History.begin_gesture(edit self) {
   claim @gestures.starts == (old @gestures).starts + [(old @gestures).commands.size]
-  claim @has_only_moved(old self, 0) and identical(@gestures.commands, (old @gestures).commands)
+  claim @has_only_ended_run(old self)
 
   @is_run_open = false
   @gestures.begin()
@@ -218,7 +218,7 @@ pub fn History.commit_gesture(edit self) -> ignorable Bool {
   spec makes_step = was.gesture_depth() == 1 and not was.gestures.commands.is_empty()
 
   claim result == was.gestures.is_open() and @is_clean() == was.is_clean()
-  claim if result { @has_closed_one(was) } else { identical(self, was) }
+  claim if result { @has_closed_gesture(was) } else { identical(self, was) }
   claim if makes_step {
     0 < @timeline.position == @timeline.steps.size
       and identical(@timeline.steps[@timeline.position - 1].commands, was.gestures.commands)
@@ -235,7 +235,7 @@ pub fn History.commit_gesture(edit self) -> ignorable Bool {
       was.timeline.saved_path + [@timeline.steps[@timeline.position - 1]],
     )
   } else {
-    @has_same_save(was)
+    @marks_same_work(was)
   }
 
   if not @gestures.is_open() { return false }
@@ -252,7 +252,7 @@ pub fn History.cancel_gesture(edit self) -> ignorable Bool {
   spec start = was.gestures.innermost_start()
 
   claim result == was.gestures.is_open() and @has_same_steps(was)
-  claim if result { @has_closed_one(was) } else { identical(self, was) }
+  claim if result { @has_closed_gesture(was) } else { identical(self, was) }
   claim identical(@gestures.commands, was.gestures.commands[..start])
 
   // The save is lost exactly when a command from before it is cancelled.
