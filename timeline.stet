@@ -45,24 +45,8 @@ internal fn Timeline.add(edit self, take step: Step<Command>) {
   spec wanted = (old @steps).items()[..old @position] + [old step]
 
   claim never panics
-  claim 1 <= @steps.size <= wanted.size
-    and identical(@steps.items(), wanted[wanted.size - @steps.size..])
-  claim @position == @steps.size and @limit == old @limit
-  claim @fits()
-
-  // No step is dropped that there was room for.
-  claim if wanted.get(wanted.size - @steps.size - 1) is some(lost) { @size + lost.size > @limit }
-
-  // The marker stays on its position for as long as that can be reached.
-  claim if old @saved is :at_position(at) {
-    if 0 < wanted.size - at <= @steps.size {
-      @saved is :at_position(now) and now == @steps.size - (wanted.size - at)
-    } else {
-      @saved is :lost
-    }
-  } else {
-    @saved == old @saved
-  }
+  claim @ends_as(wanted, old @saved) and @limit == old @limit and @fits()
+  claim identical(@path_to(@position), (old self).path_to(old @position) + [old step])
 
   if @position < @steps.size { @drop_steps_after(@position) }
   @size = plus(@size, step.size)
@@ -76,16 +60,13 @@ internal fn Timeline.add(edit self, take step: Step<Command>) {
 internal fn Timeline.add_gesture(edit self, take step: Step<Command>) {
   proved require @fits()
 
-  spec was_saved_inside = @saved is :in_gesture(_)
   gesture_count = step.commands.size
   @add(step)
   @saved = @saved.after_commit(gesture_count, step_end: @position)
+
+  // A save that has moved to the new step's end now includes that step.
   @saved_path = proof_only(
-    if was_saved_inside and @saved is not :lost {
-      @dropped + @steps.items()[..@position]
-    } else {
-      @saved_path
-    }
+    if @saved == :at_position(@position) { @dropped + @steps.items() } else { @saved_path }
   )
 }
 
@@ -93,7 +74,11 @@ internal fn Timeline.add_gesture(edit self, take step: Step<Command>) {
 // may have to go.
 internal fn Timeline.replace_newest(edit self, take step: Step<Command>) {
   proved require @fits() and @position == @steps.size > 0 and @saved != :at_position(@position)
+
+  spec wanted = (old @steps).items()[..old @position - 1] + [old step]
+
   claim never panics
+  claim @ends_as(wanted, old @saved) and @limit == old @limit and @fits()
 
   hint.no_inline()  // Inlined, it slows the calls of `perform` that don't come here.
   edit newest = @steps.last() else panic("a run has a step")
@@ -123,6 +108,9 @@ pub fn Timeline.set_limit(edit self, limit: Limit) {
   }
 
   @drop_oldest_to_fit()
+
+  // With no undo steps left, the redo steps are all that has to fit.
+  prove if @position == 0 { @size == @redo_size }
 }
 
 // Drops the oldest undo steps until the rest fit, but always keeps one step. So a new step is never
@@ -130,9 +118,16 @@ pub fn Timeline.set_limit(edit self, limit: Limit) {
 inline fn Timeline.drop_oldest_to_fit(edit self) {
   spec was = old self
 
+  claim @is_cut_from(was) and @redo_count() == was.redo_count() and @redo_size == was.redo_size
+  claim @fits() or @position == 0
+  claim identical(@path_to(@position), was.path_to(was.position))
+
   while @size > @limit and @position > 0 and @steps.size > 1 {
     decreases @position
-    invariant @is_cut_from(was) and @redo_count() == was.redo_count()
+    invariant @is_cut_from(was)
+      and @redo_count() == was.redo_count()
+      and @redo_size == was.redo_size
+    invariant identical(@path_to(@position), was.path_to(was.position))
 
     @drop_oldest()
   }
@@ -159,6 +154,7 @@ fn Timeline.drop_steps_after(edit self, end: Size) {
   require @position <= end <= @steps.size
   claim @size <= old @size
   claim identical(@steps.items(), (old @steps).items()[..end])
+  claim @saved == if old @saved is :at_position(at) and at > end { :lost } else { old @saved }
 
   var change = 0
   while @steps.size > end and @steps.pop_back() is some(step) { change = plus(change, -step.size) }
@@ -225,6 +221,17 @@ pub fn Timeline.follow_cancel(edit self, commands_left: Size) {
 // Whether the steps are within the limit, or else are a single step.
 pub spec fn Timeline.fits(self) -> Bool { @size <= @limit or @steps.size == 1 }
 
+// Whether the steps are the last one or more of these, of which just the very last is new. There's
+// nothing to redo, and no step has been dropped that there was room for.
+spec fn Timeline.ends_as(self, wanted: [Step<Command>], marker: Marker) -> Bool {
+  start = wanted.size - @steps.size
+  0 <= start
+    and 1 <= @position == @steps.size
+    and identical(@steps.items(), wanted[start..])
+    and (start == 0 or @size + wanted[start - 1].size > @limit)
+    and @carries_marker(marker, start, wanted.size - 1)
+}
+
 // Whether steps have only been dropped from the ends, in the order that a lower limit drops them.
 pub spec fn Timeline.is_cut_from(self, was: Timeline<Command>) -> Bool {
   start = was.position - @position
@@ -237,16 +244,18 @@ pub spec fn Timeline.is_cut_from(self, was: Timeline<Command>) -> Bool {
     // doesn't fit with the rest.
     and (end == was.steps.size or @redo_size + was.steps[end].size > @limit)
     and (start == 0 or @size + was.steps[start - 1].size > @limit)
-    // The marker stays on its position for as long as that can be reached.
-    and (if was.saved is :at_position(at) {
-      if start <= at <= end {
-        @saved is :at_position(now) and now == at - start
-      } else {
-        @saved is :lost
-      }
-    } else {
-      @saved == was.saved
-    })
+    and @carries_marker(was.saved, start, end)
+}
+
+// Whether the marker is still on the point where it was, if that's in a gesture or among the old
+// positions from `start` to `end`, which are the ones that are left. Otherwise it has to be lost.
+spec fn Timeline.carries_marker(self, was: Marker, start: Int, end: Int) -> Bool {
+  :at_position(at) = was else return @saved == was
+  if start <= at <= end {
+    @saved is :at_position(now) and now == at - start
+  } else {
+    @saved is :lost
+  }
 }
 
 // Every step from the very first state to a position, including those that have been dropped.
