@@ -1,6 +1,7 @@
 // A state that's a fixed-size array, so that moving it is as slow as copying it, and takes more
 // stack than there is.
 import undo_history { History, Rules }
+import /fixtures/ensure { ensure }
 
 const pixel_bytes = 3840 * 2160 * 4
 
@@ -12,10 +13,6 @@ type GaveUp {}
 
 fn ink(edit canvas: Canvas, at: Int) { canvas.pixels[at] +%= 1 }
 fn lift(edit canvas: Canvas, at: Int) { canvas.pixels[at] -%= 1 }
-
-fn ensure(holds: Bool, what: Str) {
-  if not holds { panic("expected {what}") }
-}
 
 fn draw_in_groups(edit drawing: Drawing) {
   drawing.perform(0)

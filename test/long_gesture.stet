@@ -1,47 +1,12 @@
 // Gestures of a million commands. Any call that copied the state, or that walked or measured the
 // gesture's commands, would keep this from finishing.
-import undo_history { History, Rules }
+import undo_history { Rules }
+import /fixtures/editor { Notepad, bytes_in, merging }
+import /fixtures/ensure { ensure }
 
 const command_count = 1_000_000
 
-type Edit = write(Text) | erase(Text)
-type Notepad = History<Text, Edit>
-
-fn apply(edit text: Text, command: Edit) {
-  match command {
-    :write(added) => text.add(added)
-    :erase(removed) => text.truncate(text.size - removed.size)
-  }
-}
-
-fn take_back(edit text: Text, command: Edit) {
-  match command {
-    :write(added) => text.truncate(text.size - added.size)
-    :erase(removed) => text.add(removed)
-  }
-}
-
-fn check(text: Text, command: Edit) -> Text? {
-  if command is :erase(end) and not text.ends_with(end) { "no {end} to erase" } else { none }
-}
-
-fn merge(earlier: Edit, later: Edit) -> Edit? {
-  if earlier is :write(start) and later is :write(rest) { :write(start + rest) } else { none }
-}
-
-fn letters_in(commands: [Edit]) -> Size {
-  commands.sum(command => match command {
-    :write(text) | :erase(text) => text.size
-  })
-}
-
-fn new_pad(text: Str) -> Notepad {
-  Notepad.new(text, Rules { apply, reverse: take_back, check, merge, size_of: letters_in })
-}
-
-fn ensure(holds: Bool, what: Str) {
-  if not holds { panic("expected {what}") }
-}
+fn new_pad(text: Str) -> Notepad { Notepad.new(text, Rules { ..merging(), size_of: bytes_in }) }
 
 fn write_and_erase_in_turn() {
   var pad = new_pad("")

@@ -1,23 +1,15 @@
 // Changes the limit of histories of a million steps. Any call that copied the state, or that walked
 // or moved all the steps each time, would keep this from finishing.
-import undo_history { History, Rules, no_limit }
+import undo_history { no_limit }
+import /fixtures/editor { Notepad, rules }
+import /fixtures/ensure { ensure }
 
 const step_count = 1_000_000
 
-// A command is the text that it adds to the end.
-type Notepad = History<Text, Text>
-
-fn write(edit text: Text, added: Text) { text.add(added) }
-fn erase(edit text: Text, added: Text) { text.truncate(text.size - added.size) }
-
 fn long_history() -> Notepad {
-  var pad = Notepad.new("", Rules { apply: write, reverse: erase })
-  for _ in 0..step_count { pad.perform("x") }
+  var pad = Notepad.new("", rules())
+  for _ in 0..step_count { pad.perform(:write("x")) }
   pad
-}
-
-fn ensure(holds: Bool, what: Str) {
-  if not holds { panic("expected {what}") }
 }
 
 fn lower_at_once() {
@@ -42,7 +34,7 @@ fn change_between_edits() {
   var pad = long_history()
   for _ in 0..step_count {
     pad.set_limit(no_limit)
-    pad.perform("y")
+    pad.perform(:write("y"))
     pad.set_limit(step_count)
   }
 

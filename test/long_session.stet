@@ -1,6 +1,7 @@
 // A million steps on a large state. Any call that copied the state, or that walked the steps, would
 // keep this from finishing.
 import undo_history { History, Rules }
+import /fixtures/ensure { ensure }
 
 const cell_count = 1_000_000
 const step_count = 1_000_000
@@ -13,10 +14,6 @@ fn unpaint(edit cells: List<Int>, command: Paint) { cells[command.cell] = comman
 
 fn check(cells: List<Int>, command: Paint) -> Text? {
   if cells.get(command.cell) == command.from { none } else { "that cell has changed" }
-}
-
-fn ensure(holds: Bool, what: Str) {
-  if not holds { panic("expected {what}") }
 }
 
 fn main() {

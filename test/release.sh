@@ -37,7 +37,7 @@ cat true
 0 false'
 
 # A release only proves the code that it reaches, so this program has to make every call there is.
-caller=$package/tests/every_call.stet
+caller=$package/fixtures/every_call.stet
 calls=$(sed -nE 's/^pub fn (History|Group)\.([a-z_]+).*/\2/p' "$package"/*.stet)
 for call in $calls; do
   grep -q "\.$call(" "$caller" || stop "every_call.stet doesn't call $call"

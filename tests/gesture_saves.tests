@@ -1,4 +1,5 @@
-import ./notepad { Notepad, after_steps, clean_versions, versions }
+import /fixtures/editor { Notepad }
+import ./notepad { after_steps, clean_versions, versions }
 
 // An open gesture that has written "a", and is back at the save that followed.
 fn saved_midway() -> Notepad {

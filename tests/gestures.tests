@@ -1,7 +1,6 @@
 import undo_history { Refused, Rules }
-import ./notepad {
-  Notepad, after_steps, after_writing, bytes_in, clean_versions, merging, versions,
-}
+import /fixtures/editor { Notepad, bytes_in, merging }
+import ./notepad { after_steps, after_writing, clean_versions, versions }
 
 // A full history with a saved redo step, and an open gesture that has changed "ab" to "a".
 fn midway_after_an_undo() -> Notepad {

@@ -1,5 +1,6 @@
 import undo_history { Group, Refused }
-import ./notepad { Edit, Problem, after_writing, versions }
+import /fixtures/editor { Edit, Problem }
+import ./notepad { after_writing, versions }
 
 type Canceled {}
 

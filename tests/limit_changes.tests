@@ -1,7 +1,6 @@
 import undo_history { Rules, no_limit }
-import ./notepad {
-  Edit, Notepad, Problem, after_steps, after_writing, bytes_in, clean_versions, merging, versions,
-}
+import /fixtures/editor { Edit, Notepad, Problem, bytes_in, merging }
+import ./notepad { after_steps, after_writing, clean_versions, versions }
 
 fn in_letters() -> Rules<Text, Edit, Problem> { Rules { ..merging(), size_of: bytes_in } }
 

@@ -1,7 +1,6 @@
 import undo_history { Refused, Rules, no_limit }
-import ./notepad {
-  Edit, after_writing, backspacing, bytes_in, clean_versions, merging, rules, versions,
-}
+import /fixtures/editor { Edit, backspacing, bytes_in, merging, rules }
+import ./notepad { after_writing, clean_versions, versions }
 
 test "the limit counts steps unless there's another measure" {
   var pad = after_writing(["a", "bb", "ccc"], limit: 2)

@@ -2,9 +2,8 @@
 // never reverses or merges a command, and knows its saved version by a serial number.
 import random
 import undo_history { Group, Limit, Rules, no_limit }
-import ./notepad {
-  Edit, Notepad, Problem, backspacing, bytes_in, clean_versions, merging, versions,
-}
+import /fixtures/editor { Edit, Notepad, Problem, backspacing, bytes_in, merging }
+import ./notepad { clean_versions, versions }
 
 // With so few words, an erase is often accepted and often refused. The empty one makes steps
 // that have no bytes.
