@@ -1,24 +1,26 @@
-// No call takes longer because the state is large. This state is 8 MB with nothing on the heap, so
-// a call that moved it, copied it or put it on the stack would take many seconds over its rounds.
+// No call takes more time or stack because the state is large. This one is a 4K canvas in a
+// fixed-size array, so moving it is as slow as copying it, and takes more stack than there is.
 import undo_history { Group, History, Rules }
+import /fixtures/ensure { ensure }
 
-const pixel_bytes = 1920 * 1080 * 4
+const pixel_bytes = 3840 * 2160 * 4
 const rounds = 20_000
 
-type Pixels = [u8; pixel_bytes]
+data Canvas { pixels: [u8; pixel_bytes] = [0; pixel_bytes] }
 
 // Adds an amount to one byte.
 data Dab { at: Int, amount: u8 = 1 }
-type Drawing = History<Pixels, Dab>
+type Drawing = History<Canvas, Dab>
+type GaveUp {}
 
 const dab = Dab { at: 0 }
 const off_the_edge = Dab { at: pixel_bytes }
 
-fn apply(edit pixels: Pixels, command: Dab) { pixels[command.at] +%= command.amount }
-fn take_back(edit pixels: Pixels, command: Dab) { pixels[command.at] -%= command.amount }
+fn apply(edit canvas: Canvas, command: Dab) { canvas.pixels[command.at] +%= command.amount }
+fn take_back(edit canvas: Canvas, command: Dab) { canvas.pixels[command.at] -%= command.amount }
 
-fn check(pixels: Pixels, command: Dab) -> Text? {
-  if command.at < pixels.size { none } else { "that's off the edge" }
+fn check(canvas: Canvas, command: Dab) -> Text? {
+  if command.at < canvas.pixels.size { none } else { "that's off the edge" }
 }
 
 fn merge(earlier: Dab, later: Dab) -> Dab? {
@@ -27,6 +29,36 @@ fn merge(earlier: Dab, later: Dab) -> Dab? {
   } else {
     none
   }
+}
+
+fn new_drawing() -> Drawing {
+  Drawing.new(Canvas {}, Rules { apply, reverse: take_back, check, merge })
+}
+
+fn draw_in_groups() {
+  var drawing = new_drawing()
+  drawing.perform(dab)
+  ensure(drawing.state().pixels[0] == 1, "a command to work")
+  drawing.group((edit group) => group.perform(dab))
+  ensure(drawing.state().pixels[0] == 2, "a group to work")
+  drawing.group((edit outer) => {
+    outer.perform(dab)
+    outer.group((edit inner) => inner.perform(dab))
+    fail GaveUp {}
+  }) catch _ {}
+
+  ensure(drawing.state().pixels[0] == 2 and drawing.undo_count() == 2, "no trace of a failure")
+  drawing.begin_gesture()
+  drawing.group((edit group) => group.perform(dab))
+  drawing.commit_gesture()
+  ensure(drawing.state().pixels[0] == 3, "a group to work in a gesture")
+  for _ in 0..3 { drawing.undo() }
+  ensure(drawing.state().pixels[0] == 0, "three undos to take it all back")
+
+  start = Clock.monotonic()
+  for at in 0..50_000 { drawing.group((edit group) => group.perform(Dab { at })) }
+  ensure(Clock.monotonic() - start < 1s, "50,000 groups to take under a second")
+  ensure(drawing.state().pixels[..50_000].all(byte => byte == 1), "each group to be kept")
 }
 
 type Work =
@@ -44,8 +76,8 @@ type Work =
   | limit_changes
   | questions
 
-fn try_inner_groups(edit outer: Group<Pixels, Dab>) {
-  outer.group((edit inner) => inner.perform(Dab { at: 1, amount: inner.state()[0] }))
+fn try_inner_groups(edit outer: Group<Canvas, Dab>) {
+  outer.group((edit inner) => inner.perform(Dab { at: 1, amount: inner.state().pixels[0] }))
   outer.group((edit inner) => {
     inner.perform(dab)
     inner.perform(off_the_edge)
@@ -80,7 +112,7 @@ fn work_on(edit drawing: Drawing, work: Work) {
       drawing.set_limit(100)
     }
     :questions => _ = (
-      (drawing.state()[0], drawing.is_clean(), drawing.gesture_depth()),
+      (drawing.state().pixels[0], drawing.is_clean(), drawing.gesture_depth()),
       (drawing.size(), drawing.limit()),
       (drawing.can_undo(), drawing.undo_count(), drawing.next_undo()),
       (drawing.can_redo(), drawing.redo_count(), drawing.next_redo()),
@@ -89,7 +121,7 @@ fn work_on(edit drawing: Drawing, work: Work) {
 }
 
 fn time_all_work(is_in_gesture: Bool) {
-  var drawing = Drawing.new([0; pixel_bytes], Rules { apply, reverse: take_back, check, merge })
+  var drawing = new_drawing()
   if is_in_gesture { drawing.begin_gesture() }
   for work in Work.all {
     start = Clock.monotonic()
@@ -101,6 +133,7 @@ fn time_all_work(is_in_gesture: Bool) {
 }
 
 fn main() {
+  draw_in_groups()
   time_all_work(is_in_gesture: false)
   time_all_work(is_in_gesture: true)
 }
