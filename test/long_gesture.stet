@@ -1,12 +1,11 @@
 // Gestures of a million commands. Any call that copied the state, or that walked or measured the
 // gesture's commands, would keep this from finishing.
-import undo_history { Rules }
-import /fixtures/editor { Notepad, bytes_in, merging }
+import /fixtures/editor { Notepad, in_bytes, merging }
 import /fixtures/ensure { ensure }
 
 const command_count = 1_000_000
 
-fn new_pad(text: Str) -> Notepad { Notepad.new(text, Rules { ..merging(), size_of: bytes_in }) }
+fn new_pad(text: Str) -> Notepad { Notepad.new(text, in_bytes(merging())) }
 
 fn write_and_erase_in_turn() {
   var pad = new_pad("")

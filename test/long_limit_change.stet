@@ -1,13 +1,13 @@
 // Changes the limit of histories of a million steps. Any call that copied the state, or that walked
 // or moved all the steps each time, would keep this from finishing.
 import undo_history { no_limit }
-import /fixtures/editor { Notepad, rules }
+import /fixtures/editor { Notepad, plain }
 import /fixtures/ensure { ensure }
 
 const step_count = 1_000_000
 
 fn long_history() -> Notepad {
-  var pad = Notepad.new("", rules())
+  var pad = Notepad.new("", plain())
   for _ in 0..step_count { pad.perform(:write("x")) }
   pad
 }

@@ -1,9 +1,9 @@
-import /fixtures/editor { Notepad }
-import ./notepad { after_steps, clean_versions, versions }
+import /fixtures/editor { Notepad, merging }
+import ./helpers { after_steps, clean_versions, versions }
 
 // An open gesture that has written "a", and is back at the save that followed.
 fn saved_midway() -> Notepad {
-  var pad = after_steps([])
+  var pad = after_steps([], merging())
   pad.begin_gesture()
   pad.perform(:write("a"))
   pad.mark_saved()
@@ -39,7 +39,7 @@ test "a step that runs on past its save is dirty at both ends" {
 }
 
 test "other commands in the place of a cancelled save aren't clean" {
-  var pad = after_steps([])
+  var pad = after_steps([], merging())
   pad.begin_gesture()
   pad.begin_gesture()
   pad.perform(:write("a"))
@@ -53,7 +53,7 @@ test "other commands in the place of a cancelled save aren't clean" {
 }
 
 test "a save outlasts the inner gesture that it was made in" {
-  var pad = after_steps([])
+  var pad = after_steps([], merging())
   pad.begin_gesture()
   pad.perform(:write("a"))
   pad.begin_gesture()
@@ -65,7 +65,7 @@ test "a save outlasts the inner gesture that it was made in" {
 }
 
 test "a save before a gesture's first command is reached by undo" {
-  var pad = after_steps(["a"])
+  var pad = after_steps(["a"], merging())
   pad.begin_gesture()
   pad.mark_saved()
   pad.perform(:write("b"))
@@ -74,7 +74,7 @@ test "a save before a gesture's first command is reached by undo" {
 }
 
 test "a save at a gesture's end outlasts the steps that its commit drops" {
-  var pad = after_steps(["a", "b"], limit: 1)
+  var pad = after_steps(["a", "b"], merging(), limit: 1)
   pad.begin_gesture()
   pad.perform(:write("c"))
   pad.mark_saved()
@@ -83,7 +83,7 @@ test "a save at a gesture's end outlasts the steps that its commit drops" {
 }
 
 test "neither commit nor cancel brings back a save that was forgotten" {
-  var pad = if each(false, true) { saved_midway() } else { after_steps([]) }
+  var pad = if each(false, true) { saved_midway() } else { after_steps([], merging()) }
   pad.begin_gesture()
   pad.forget_saved()
   while pad.gesture_depth() > 0 {
@@ -95,7 +95,7 @@ test "neither commit nor cancel brings back a save that was forgotten" {
 }
 
 test "a second save in a gesture replaces the first" {
-  var pad = after_steps([])
+  var pad = after_steps([], merging())
   pad.begin_gesture()
   pad.perform(:write("a"))
   pad.mark_saved()

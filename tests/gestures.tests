@@ -1,10 +1,10 @@
-import undo_history { Refused, Rules }
-import /fixtures/editor { Notepad, bytes_in, merging }
-import ./notepad { after_steps, after_writing, clean_versions, versions }
+import undo_history { Refused }
+import /fixtures/editor { Notepad, in_bytes, merging }
+import ./helpers { after_steps, after_writing, clean_versions, versions }
 
 // A full history with a saved redo step, and an open gesture that has changed "ab" to "a".
 fn midway_after_an_undo() -> Notepad {
-  var pad = after_steps(["a", "b", "c"], limit: 3)
+  var pad = after_steps(["a", "b", "c"], merging(), limit: 3)
   pad.mark_saved()
   pad.undo()
   pad.begin_gesture()
@@ -39,7 +39,7 @@ test "a committed gesture is one step, in place of the redo steps" {
 
 // A gesture that has written "a", "c" and "d", with one inner gesture cancelled and one committed.
 fn after_inner_gestures() -> Notepad {
-  var pad = after_steps([])
+  var pad = after_steps([], merging())
   pad.begin_gesture()
   pad.perform(:write("a"))
   pad.begin_gesture()
@@ -68,7 +68,7 @@ test "cancelling a gesture also reverses the inner ones that were committed" {
 }
 
 test "a group joins the gesture, and one that fails leaves it open" {
-  var pad = after_steps(["a"])
+  var pad = after_steps(["a"], merging())
   pad.begin_gesture()
   pad.group((edit group) => for word in ["b", "c"] { group.perform(:write(word)) })
   expect pad.group((edit group) => {
@@ -82,7 +82,7 @@ test "a group joins the gesture, and one that fails leaves it open" {
 }
 
 test "a gesture with no commands adds no step and discards nothing" {
-  var pad = after_steps(["a"])
+  var pad = after_steps(["a"], merging())
   pad.undo()
   pad.begin_gesture()
   expect pad.is_clean()
@@ -95,7 +95,7 @@ test "a gesture with no commands adds no step and discards nothing" {
 }
 
 test "a gesture whose only commands were cancelled adds no step" {
-  var pad = after_steps(["a"])
+  var pad = after_steps(["a"], merging())
   pad.undo()
   pad.begin_gesture()
   pad.begin_gesture()
@@ -106,7 +106,7 @@ test "a gesture whose only commands were cancelled adds no step" {
 }
 
 test "a gesture whose commands cancel each other out is still a step" {
-  var pad = after_steps([])
+  var pad = after_steps([], merging())
   pad.begin_gesture()
   pad.perform(:write("x"))
   pad.perform(:erase("x"))
@@ -147,7 +147,7 @@ test "commands merge inside a gesture, but not into or out of it" {
 }
 
 test "a call that changes nothing leaves a gesture's run open" {
-  var pad = after_steps([])
+  var pad = after_steps([], merging())
   pad.begin_gesture()
   pad.perform(:write("a"))
   expect pad.perform(:erase("z")) fails Refused { reason: :not_at_end("z") }
@@ -165,7 +165,7 @@ test "a call that changes nothing leaves a gesture's run open" {
 }
 
 test "a group and end_run each end a gesture's run" {
-  var pad = after_steps([])
+  var pad = after_steps([], merging())
   pad.begin_gesture()
   pad.perform(:write("a"))
   pad.group((edit group) => group.perform(:write("b")))
@@ -177,7 +177,7 @@ test "a group and end_run each end a gesture's run" {
 }
 
 test "the limit waits for the commit, and keeps no commands apart" {
-  var pad = after_steps(["ab", "cd"], Rules { ..merging(), size_of: bytes_in }, 5)
+  var pad = after_steps(["ab", "cd"], in_bytes(merging()), 5)
   pad.begin_gesture()
   pad.perform(:write("efg"))
   pad.perform(:write("hij"))

@@ -1,6 +1,6 @@
 import undo_history { Group, Refused }
 import /fixtures/editor { Edit, Problem }
-import ./notepad { after_writing, versions }
+import ./helpers { after_writing, versions }
 
 type Canceled {}
 

@@ -1,15 +1,13 @@
-import undo_history { Rules, no_limit }
-import /fixtures/editor { Edit, Notepad, Problem, bytes_in, merging }
-import ./notepad { after_steps, after_writing, clean_versions, versions }
-
-fn in_letters() -> Rules<Text, Edit, Problem> { Rules { ..merging(), size_of: bytes_in } }
+import undo_history { no_limit }
+import /fixtures/editor { Notepad, in_bytes, merging }
+import ./helpers { after_steps, after_writing, clean_versions, versions }
 
 fn undo_times(edit pad: Notepad, count: Int) {
   for _ in 0..count { expect pad.undo() }
 }
 
 test "lowering the limit forgets the oldest steps at once" {
-  var pad = after_steps(["a", "b", "c", "d", "e"])
+  var pad = after_steps(["a", "b", "c", "d", "e"], merging())
   expect pad.limit() == no_limit
   expect pad.set_limit(2)
   expect pad.limit() == 2 and pad.state() == "abcde" and pad.undo_count() == 2 and pad.size() == 2
@@ -20,7 +18,7 @@ test "lowering the limit forgets the oldest steps at once" {
 
 test "raising the limit makes room, and brings nothing back" {
   (limit, count, oldest) = each((4, 4, "ab"), (no_limit, 5, "a"))
-  var pad = after_steps(["a", "b", "c"], limit: 2)
+  var pad = after_steps(["a", "b", "c"], merging(), limit: 2)
   expect pad.set_limit(limit) and pad.limit() == limit and pad.undo_count() == 2
   for word in ["d", "e", "f"] {
     pad.perform(:write(word))
@@ -33,7 +31,7 @@ test "raising the limit makes room, and brings nothing back" {
 }
 
 test "a lower limit forgets no more than it has to, and keeps one step" {
-  var pad = after_steps(["abcd", "ef", "g", "hij"], in_letters(), 20)
+  var pad = after_steps(["abcd", "ef", "g", "hij"], in_bytes(merging()), 20)
   expect pad.set_limit(10) and pad.undo_count() == 4
   expect pad.set_limit(5) and pad.undo_count() == 2 and pad.size() == 4
   expect pad.set_limit(2) and pad.undo_count() == 1 and pad.size() == 3
@@ -41,7 +39,7 @@ test "a lower limit forgets no more than it has to, and keeps one step" {
 }
 
 test "typing goes on merging, within the new limit" {
-  var pad = after_writing(["a", "b"], in_letters(), 10)
+  var pad = after_writing(["a", "b"], in_bytes(merging()), 10)
   pad.set_limit(3)
   pad.perform(:write("c"))
   expect pad.undo_count() == 1 and pad.next_undo() is some([:write("abc")])
@@ -51,7 +49,7 @@ test "typing goes on merging, within the new limit" {
 }
 
 test "a run outlasts the steps before it" {
-  var pad = after_steps(["a", "b"])
+  var pad = after_steps(["a", "b"], merging())
   pad.perform(:write("c"))
   pad.set_limit(1)
   pad.perform(:write("d"))
@@ -59,7 +57,7 @@ test "a run outlasts the steps before it" {
 }
 
 test "a saved history stays clean under a lower limit" {
-  var pad = after_steps(["a", "b", "c"])
+  var pad = after_steps(["a", "b", "c"], merging())
   pad.mark_saved()
   expect pad.set_limit(1) and pad.is_clean()
   expect pad.undo() and pad.state() == "ab" and not pad.is_clean()
@@ -67,7 +65,7 @@ test "a saved history stays clean under a lower limit" {
 }
 
 test "the limit can't be changed while a gesture is open" {
-  var pad = after_steps(["a", "b", "c"], limit: 5)
+  var pad = after_steps(["a", "b", "c"], merging(), limit: 5)
   pad.begin_gesture()
   pad.perform(:write("d"))
   expect not pad.set_limit(1) and pad.limit() == 5 and pad.undo_count() == 3
@@ -77,12 +75,12 @@ test "the limit can't be changed while a gesture is open" {
 }
 
 test "an empty history takes a new limit" {
-  var pad = after_steps([])
+  var pad = after_steps([], merging())
   expect pad.set_limit(1) and pad.limit() == 1 and pad.is_clean() and versions(pad) == [""]
 }
 
 test "a paste that was undone goes alone, if it can't fit" {
-  var pad = after_steps([], in_letters(), 1000)
+  var pad = after_steps([], in_bytes(merging()), 1000)
   for count in 1..=50 {
     pad.perform(:write("x"))
     if count == 10 { pad.mark_saved() } else { pad.end_run() }
@@ -97,7 +95,7 @@ test "a paste that was undone goes alone, if it can't fit" {
 
 test "redo steps that can't fit go first, and then the oldest undo steps" {
   (limit, undo_count, oldest) = each((6, 3, ""), (4, 2, "ab"))
-  var pad = after_steps(["ab", "c", "d", "ef", "0123456789", "g"], in_letters())
+  var pad = after_steps(["ab", "c", "d", "ef", "0123456789", "g"], in_bytes(merging()))
   undo_times(edit pad, 3)
   expect pad.set_limit(limit) and pad.state() == "abcd"
   expect pad.undo_count() == undo_count and pad.redo_count() == 1 and pad.size() == limit
@@ -107,14 +105,14 @@ test "redo steps that can't fit go first, and then the oldest undo steps" {
 }
 
 test "if nothing fits, the newest undo step is kept" {
-  var pad = after_steps(["abc", "defg", "hijkl"], in_letters())
+  var pad = after_steps(["abc", "defg", "hijkl"], in_bytes(merging()))
   expect pad.undo() and pad.set_limit(2)
   expect pad.undo_count() == 1 and pad.redo_count() == 0 and pad.size() == 4
   expect pad.undo() and pad.state() == "abc"
 }
 
 test "if nothing fits and there's nothing to undo, the next redo step is kept" {
-  var pad = after_steps(["abc", "defg", "hijkl"], in_letters())
+  var pad = after_steps(["abc", "defg", "hijkl"], in_bytes(merging()))
   undo_times(edit pad, 3)
   pad.set_limit(2)
   expect pad.undo_count() == 0 and pad.redo_count() == 1 and pad.size() == 3
@@ -122,7 +120,7 @@ test "if nothing fits and there's nothing to undo, the next redo step is kept" {
 }
 
 test "a low limit can leave only redo steps" {
-  var pad = after_steps(["a", "b", "c", "d", "e"])
+  var pad = after_steps(["a", "b", "c", "d", "e"], merging())
   undo_times(edit pad, 2)
   expect pad.set_limit(3) and pad.undo_count() == 1 and pad.redo_count() == 2
   expect pad.set_limit(2) and pad.undo_count() == 0 and pad.redo_count() == 2
@@ -130,7 +128,7 @@ test "a low limit can leave only redo steps" {
 }
 
 test "where each step counts as 1, all the undo steps go before any redo step" {
-  var pad = after_steps(["a", "b", "c", "d", "e"])
+  var pad = after_steps(["a", "b", "c", "d", "e"], merging())
   undo_times(edit pad, 3)
   pad.set_limit(4)
   expect versions(pad) == ["a", "ab", "abc", "abcd", "abcde"]
@@ -141,14 +139,14 @@ test "where each step counts as 1, all the undo steps go before any redo step" {
 }
 
 test "the next redo step goes if it's too large by itself, and the undo step stays" {
-  var pad = after_steps(["a", "wxyz", "b"], in_letters())
+  var pad = after_steps(["a", "wxyz", "b"], in_bytes(merging()))
   undo_times(edit pad, 2)
   pad.set_limit(2)
   expect versions(pad) == ["", "a"] and pad.state() == "a" and pad.size() == 1
 }
 
 test "an undo step is spared if a large redo step has to go anyway" {
-  var pad = after_steps(["a", "b", "0123456789"], in_letters())
+  var pad = after_steps(["a", "b", "0123456789"], in_bytes(merging()))
   undo_times(edit pad, 2)
   pad.set_limit(5)
   expect versions(pad) == ["", "a", "ab"]
@@ -156,7 +154,7 @@ test "an undo step is spared if a large redo step has to go anyway" {
 
 test "a save lasts for just as long as its position is left" {
   saved_at = each(0..=5)
-  var pad = after_steps(["a", "b", "c", "d", "e"])
+  var pad = after_steps(["a", "b", "c", "d", "e"], merging())
   undo_times(edit pad, 5 - saved_at)
   pad.mark_saved()
   while pad.redo() {}
@@ -174,7 +172,7 @@ test "a save lasts for just as long as its position is left" {
 }
 
 test "a higher limit lets a run go on" {
-  var pad = after_writing(["wxyz"], in_letters(), 3)
+  var pad = after_writing(["wxyz"], in_bytes(merging()), 3)
   pad.set_limit(10)
   pad.perform(:write("a"))
   expect pad.undo_count() == 1 and pad.size() == 5 and pad.next_undo() is some([:write("wxyza")])
@@ -182,7 +180,7 @@ test "a higher limit lets a run go on" {
 }
 
 test "if only the redo step fits, it's kept with its save" {
-  var pad = after_steps(["abcde", "f"], in_letters())
+  var pad = after_steps(["abcde", "f"], in_bytes(merging()))
   pad.mark_saved()
   pad.undo()
   pad.set_limit(2)
@@ -192,7 +190,7 @@ test "if only the redo step fits, it's kept with its save" {
 }
 
 test "a discarded redo step no longer counts against a new limit" {
-  var pad = after_steps(["ab", "cd", "efgh"], in_letters())
+  var pad = after_steps(["ab", "cd", "efgh"], in_bytes(merging()))
   undo_times(edit pad, 2)
   pad.redo()
   pad.perform(:write("i"))
@@ -205,7 +203,7 @@ test "a discarded redo step no longer counts against a new limit" {
 }
 
 test "a refused change of limit leaves a gesture's run open" {
-  var pad = after_steps([], in_letters(), 10)
+  var pad = after_steps([], in_bytes(merging()), 10)
   pad.begin_gesture()
   pad.perform(:write("ab"))
   expect not pad.set_limit(1)

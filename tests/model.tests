@@ -2,8 +2,8 @@
 // never reverses or merges a command, and knows its saved version by a serial number.
 import random
 import undo_history { Group, Limit, Rules, no_limit }
-import /fixtures/editor { Edit, Notepad, Problem, backspacing, bytes_in, merging }
-import ./notepad { clean_versions, versions }
+import /fixtures/editor { Edit, Notepad, Problem, backspacing, bytes_in, in_bytes, merging }
+import ./helpers { clean_versions, versions }
 
 // With so few words, an erase is often accepted and often refused. The empty one makes steps
 // that have no bytes.
@@ -231,7 +231,7 @@ fn act(edit pad: Notepad, action: Action) -> Bool {
 
 fn expect_agreement(actions: [Action], setup: Setup) {
   var rules = if setup.merges_backspace { backspacing() } else { merging() }
-  if setup.counts_bytes { rules.size_of = bytes_in }
+  if setup.counts_bytes { rules = in_bytes(rules) }
   var pad = Notepad.new("", rules, setup.limit), model = Model { setup }
   for action in actions {
     expect act(edit pad, action) == model.act(action)

@@ -1,6 +1,6 @@
 import undo_history { Refused }
 import /fixtures/editor { merging }
-import ./notepad { after_writing, clean_versions, versions }
+import ./helpers { after_writing, clean_versions, versions }
 
 test "a run of typing is one step" {
   expect versions(after_writing(["a", "b", "c"], merging())) == ["", "abc"]

@@ -1,5 +1,5 @@
 import undo_history { Refused }
-import ./notepad { after_writing, clean_versions }
+import ./helpers { after_writing, clean_versions }
 
 test "a history starts at its saved position" {
   expect after_writing([]).is_clean()

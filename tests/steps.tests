@@ -1,5 +1,5 @@
 import undo_history { History, Refused, Rules }
-import ./notepad { after_writing, versions }
+import ./helpers { after_writing, versions }
 
 test "undo and redo move one step at a time" {
   var pad = after_writing(["a", "b"])

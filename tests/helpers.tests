@@ -1,25 +1,18 @@
-// Sets up and inspects the editor's histories, for the other tests.
-import undo_history { Limit, Rules, no_limit }
-import /fixtures/editor { Edit, Notepad, Problem, merging, rules }
+// Sets up and inspects the editor's histories, for the other tests. Unless a test names other
+// rules, it gets the plain ones.
+import undo_history { Limit, no_limit }
+import /fixtures/editor { EditRules, Notepad, plain }
 
-// Returns a history in which each of these has been written.
-pub fn after_writing(
-  words: [Str],
-  with_rules: Rules<Text, Edit, Problem> = rules(),
-  limit: Limit = no_limit,
-) -> Notepad {
-  var pad = Notepad.new("", with_rules, limit)
+// Returns a history in which each of these has been written, with the run left open.
+pub fn after_writing(words: [Str], rules: EditRules = plain(), limit: Limit = no_limit) -> Notepad {
+  var pad = Notepad.new("", rules, limit)
   for word in words { pad.perform(:write(word)) }
   pad
 }
 
 // Returns a history in which each of these has been written as a step of its own.
-pub fn after_steps(
-  words: [Str],
-  with_rules: Rules<Text, Edit, Problem> = merging(),
-  limit: Limit = no_limit,
-) -> Notepad {
-  var pad = Notepad.new("", with_rules, limit)
+pub fn after_steps(words: [Str], rules: EditRules = plain(), limit: Limit = no_limit) -> Notepad {
+  var pad = Notepad.new("", rules, limit)
   for word in words {
     pad.perform(:write(word))
     pad.end_run()
