@@ -29,12 +29,15 @@ expect_release_to_print() {
   [ "$printed" = "$1" ] || stop "the release printed:" "$printed" "and not:" "$1"
 }
 
-# README.md's first example, unchanged.
-awk '/^```$/ { exit } is_inside { print } /^```stet$/ { is_inside = 1 }' "$package/README.md" \
-  > src/main.stet
-expect_release_to_print 'no dog to erase
-cat true
-0 false'
+# Prints the first block in README.md that's marked as this language.
+readme_block() {
+  awk -v fence='```'"$1" 'is_inside && /^```$/ { exit } is_inside; $0 == fence { is_inside = 1 }' \
+    "$package/README.md"
+}
+
+# README.md's example, unchanged, has to print what README.md says that it does.
+readme_block stet > src/main.stet
+expect_release_to_print "$(readme_block text)"
 
 # A release only proves the code that it reaches, so this program has to make every call there is.
 caller=$package/fixtures/every_call.stet
