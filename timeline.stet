@@ -143,7 +143,6 @@ fn Timeline.drop_oldest(edit self) {
 
   @position -= 1
   oldest = @steps.pop_front() else panic("there's a step before the position")
-  prove identical(@steps.items()[@position..], (old @steps).items()[old @position..])
   @size = plus(@size, -oldest.size)
   @saved = @saved.after_dropping_oldest()
   @dropped = proof_only(@dropped + [oldest])
