@@ -155,10 +155,11 @@ fn Timeline.drop_steps_after(edit self, end: Size) {
   claim identical(@steps.items(), (old @steps).items()[..end])
   claim @saved == if old @saved is :at_position(at) and at > end { :lost } else { old @saved }
 
-  var change = 0
-  while @steps.size > end and @steps.pop_back() is some(step) { change = plus(change, -step.size) }
-  @size = plus(@size, change)
-  @redo_size = plus(@redo_size, change)
+  while @steps.size > end and @steps.pop_back() is some(step) {
+    @size = plus(@size, -step.size)
+    @redo_size = plus(@redo_size, -step.size)
+  }
+
   @saved = @saved.after_dropping_redo(end)
 }
 
@@ -212,9 +213,9 @@ pub fn Timeline.mark_saved(edit self, gesture_count: Size) {
 
 pub fn Timeline.forget_saved(edit self) { @saved = :lost }
 
-// Tells the marker that a gesture has been cancelled.
+// Tells the marker that a gesture has been cancelled. Most have no save, and skip the write.
 pub fn Timeline.follow_cancel(edit self, commands_left: Size) {
-  @saved = @saved.after_cancel(commands_left)
+  if @saved is :in_gesture(_) { @saved = @saved.after_cancel(commands_left) }
 }
 
 // Whether the steps are within the limit, or else are a single step.

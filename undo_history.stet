@@ -125,10 +125,9 @@ pub fn History.perform(edit self, take command: Command) fails Refused<Reason> {
   } else if @is_run_open and @merged_step(command) is some(step) {
     @timeline.replace_newest(step)
   } else {
+    @is_run_open = true
     @timeline.add(@rules.step_of([command]))
   }
-
-  @is_run_open = true
 }
 
 // Takes back the latest step. Returns false, and changes nothing, if there's none or a gesture is
@@ -383,6 +382,7 @@ fn History.add_to_gesture(edit self, take command: Command) {
       and @rules.merge(earlier, command) is some(both) {
     @gestures.replace_newest(both)
   } else {
+    @is_run_open = true
     @gestures.add(command)
   }
 }
