@@ -251,7 +251,8 @@ pub fn Session.commit_gesture(edit self) -> ignorable Bool {
   spec makes_step = was.gesture_depth() == 1 and not was.gestures.commands.is_empty()
 
   claim never panics
-  claim @history.state() == was.state()
+  claim @history.state() == was.state() and @history.is_clean() == was.is_clean()
+  claim makes_step or @history.timeline.saved == was.timeline.saved
   claim if makes_step {
     @is_at_end_of((old @versions)[..=was.undo_count()] + [was.state()])
       and @drops_no_more_than_needed(was, was.undo_count() + 1)
@@ -285,6 +286,8 @@ pub fn Session.cancel_gesture(edit self) -> ignorable Bool {
 
   claim never panics
   claim @is_at_same_version(old self)
+  claim @history.timeline.saved == was.timeline.saved
+    or (was.timeline.saved is :in_gesture(count) and start < count)
 
   proof retraces_to(was.rules, @versions[was.undo_count()], was.gestures.commands, start)
   @history.cancel_gesture()
@@ -294,6 +297,7 @@ pub fn Session.undo(edit self) -> ignorable Bool {
   claim never panics
   claim result == (old @history).can_undo() and @versions == old @versions
   claim @history.undo_count() == (old @history).undo_count() - if result { 1 } else { 0 }
+  claim @history.timeline.saved == (old @history).timeline.saved
 
   @history.undo()
 }
@@ -302,6 +306,7 @@ pub fn Session.redo(edit self) -> ignorable Bool {
   claim never panics
   claim result == (old @history).can_redo() and @versions == old @versions
   claim @history.undo_count() == (old @history).undo_count() + if result { 1 } else { 0 }
+  claim @history.timeline.saved == (old @history).timeline.saved
 
   @history.redo()
 }
@@ -434,6 +439,11 @@ fn Session.work_in_gesture(edit self, calls: [Call]) -> Bool {
     invariant @is_in_gesture_from(was)
       and (has_touched_save or @history.timeline.saved == was.history.timeline.saved)
 
+    // A save from before this gesture is older than any command that a cancel could now reverse.
+    prove if was.history.timeline.saved is :in_gesture(count) {
+      count <= @history.gestures.innermost_start()
+    }
+
     is_in_inner = @history.gesture_depth() - 1 > depth
     match call {
       :perform(command) => @perform_in_gesture(command) catch _ {}
@@ -498,6 +508,7 @@ pub fn gesture_then_undo(edit session: Session, calls: [Call]) -> Bool {
   claim result
 
   had = session.history.state()
+  prove session.versions[session.history.undo_count()] == had
   _ = session.work_in_gesture(calls)
   if session.history.gesture_depth() > 1 { return true }
   made = session.history.state()
@@ -505,6 +516,13 @@ pub fn gesture_then_undo(edit session: Session, calls: [Call]) -> Bool {
   is_empty = session.history.gestures.commands.is_empty()
   session.commit_gesture()
   if is_empty { return session.history.state() == had }
+
+  // The step goes from the version that the gesture began at to the one that it made.
+  prove session.history.gesture_depth() == 0 and session.history.gestures.commands.is_empty()
+  prove session.history.undo_count() > 0 and session.history.is_clean() == was_clean
+  prove session.versions[session.history.undo_count() - 1] == had
+    and session.versions[session.history.undo_count()] == made
+
   session.undo()
     and session.history.state() == had
     and session.redo()
