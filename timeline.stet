@@ -1,7 +1,6 @@
 // The steps of a history, and its place among them. This module only keeps the books, and never
 // sees the state that the commands change.
 
-import hint
 import ./marker { Marker }
 
 // What one undo takes back. Its commands are in the order that they were applied.
@@ -70,8 +69,8 @@ internal fn Timeline.add_gesture(edit self, take step: Step<Command>) {
   )
 }
 
-// Puts this step in the newest one's place, as when a run goes on. If it's larger, the oldest steps
-// may have to go.
+// Puts this step in the newest one's place, as when a run goes on. It's added like any other, since
+// the oldest steps may have to go if it's larger.
 internal fn Timeline.replace_newest(edit self, take step: Step<Command>) {
   proved require @fits() and @position == @steps.size > 0 and @saved != :at_position(@position)
 
@@ -80,11 +79,10 @@ internal fn Timeline.replace_newest(edit self, take step: Step<Command>) {
   claim never panics
   claim @ends_as(wanted, old @saved) and @limit == old @limit and @fits()
 
-  hint.no_inline()  // Inlined, it slows the calls of `perform` that don't come here.
-  edit newest = @steps.last() else panic("a run has a step")
-  @size = plus(@size, step.size - newest.size)
-  newest = step
-  @drop_oldest_to_fit()
+  newest = @steps.pop_back() else panic("a run has a step")
+  @position = @steps.size
+  @size = plus(@size, -newest.size)
+  @add(step)
 }
 
 // Changes the limit, and drops steps until the rest fit or just one is left. First go the redo
